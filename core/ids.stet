@@ -6,3 +6,7 @@ pub type NodeId = distinct Int
 
 // A node never gives two tasks the same number.
 pub data TaskId { node: NodeId, number: Int }
+
+pub TaskId is Shown {
+  fn text(self) -> Text { "<{Int(@node)}.{@number}>" }
+}

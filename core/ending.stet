@@ -1,0 +1,35 @@
+// What follows when tasks end.
+
+part of links
+
+// Spreads the exits of tasks that are no longer running, and then tells the survivors. All of the
+// stops are decided first, so that no notice goes to a task that's about to be stopped.
+fn Node.end(edit self, take ended: List<TaskId>, reason: Reason<R>, edit out: Effects<R>) {
+  if reason is not :normal { @spread(edit ended, reason, edit out.stops) }
+  for task in ended { @break_links(task, reason, edit out) }
+}
+
+// Stops each task that's linked to an ended one and doesn't trap exits, and adds it to `ended`.
+fn Node.spread(edit self, edit ended: List<TaskId>, reason: Reason<R>, edit stops: List<Stop<R>>) {
+  var next = 0
+  while next < ended.size {
+    cause = ended[next]
+    next += 1
+    for task in @links.partners_of(cause) {
+      if @is_running(task) and not @traps_exits(task) {
+        @running.swap_remove(task)
+        ended.push(task)
+        stops.push(Stop { task, cause, reason })
+      }
+    }
+  }
+}
+
+fn Node.break_links(edit self, ended: TaskId, reason: Reason<R>, edit out: Effects<R>) {
+  for partner in @links.partners_of(ended) {
+    @links.remove(ended, partner)
+    if @traps_exits(partner) {
+      out.notices.push(Notice { to: partner, about: ended, kind: :exit, reason })
+    }
+  }
+}
