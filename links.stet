@@ -7,12 +7,14 @@ pub module
 
 part core/ending
 
-import ./core/effects
+import ./core/effects { down_notice }
 import ./core/ids
 import ./core/link_table { LinkTable }
+import ./core/monitor_table { MonitorTable }
 
 pub type NodeId = ids.NodeId
 pub type TaskId = ids.TaskId
+pub type Monitor = ids.Monitor
 pub type Reason<R: Copy + Owned> = effects.Reason<R>
 pub type Effects<R: Copy + Owned> = effects.Effects<R>
 pub type Stop<R: Copy + Owned> = effects.Stop<R>
@@ -41,8 +43,10 @@ type Task { traps_exits: Bool }
 pub type Node<R: Copy + Owned> {
   pub readonly id: NodeId,
   tasks_spawned: Int = 0,
+  monitors_made: Int = 0,
   running: Map<TaskId, Task> = Map(),
   links: LinkTable = LinkTable.new(),
+  monitors: MonitorTable = MonitorTable.new(),
 }
 
 pub fn Node.new(id: NodeId) -> Node<R> { Node { id } }
@@ -99,6 +103,33 @@ pub fn Node.link(edit self, task: TaskId, other: TaskId) -> Effects<R> fails Ref
 pub fn Node.unlink(edit self, task: TaskId, other: TaskId) fails Refusal {
   @check_running(task)
   @links.remove(task, other)
+}
+
+// Whether a monitor has neither fired nor been removed.
+pub fn Node.is_pending(self, monitor: Monitor) -> Bool { @monitors.has(monitor) }
+
+// Makes a new monitor, which fires once when its target ends. If the target is already gone, the
+// notice is in this call's effects. A monitor is removed when its watcher ends.
+pub fn Node.monitor(edit self, watcher: TaskId, target: TaskId) -> (Monitor, Effects<R>)
+    fails Refusal {
+  @check_running(watcher)
+  @monitors_made += 1
+  monitor = Monitor { watcher, target, number: @monitors_made }
+
+  var out = Effects<R> {}
+  if @is_running(target) {
+    @monitors.add(monitor)
+  } else {
+    out.notices.push(down_notice(monitor, :no_task))
+  }
+
+  (monitor, out)
+}
+
+// Removes a monitor for its watcher. If it has already fired or been removed, this does nothing.
+pub fn Node.demonitor(edit self, monitor: Monitor) fails Refusal {
+  @check_running(monitor.watcher)
+  @monitors.remove(monitor)
 }
 
 fn Node.check_running(self, task: TaskId) fails Refusal {

@@ -1,6 +1,6 @@
 // What a node asks its runtime to do.
 
-import ./ids { TaskId }
+import ./ids { Monitor, TaskId }
 
 // Why a task ended, or is taken to have ended. Every reason but `normal` is abnormal.
 pub type Reason<R: Copy + Owned> =
@@ -20,6 +20,8 @@ pub type NoticeKind =
   | exit
   // A link couldn't be made. A task is told this whether or not it traps exits.
   | link_failed
+  // A monitor fired.
+  | down(Monitor)
 
 pub data Effects<R: Copy + Owned> {
   // Each task comes after the one that caused it to stop.
@@ -29,3 +31,7 @@ pub data Effects<R: Copy + Owned> {
 }
 
 pub fn Effects.is_empty(self) -> Bool { @stops.is_empty() and @notices.is_empty() }
+
+pub fn down_notice<R: Copy + Owned>(monitor: Monitor, reason: Reason<R>) -> Notice<R> {
+  Notice { to: monitor.watcher, about: monitor.target, kind: :down(monitor), reason }
+}

@@ -6,7 +6,10 @@ part of links
 // stops are decided first, so that no notice goes to a task that's about to be stopped.
 fn Node.end(edit self, take ended: List<TaskId>, reason: Reason<R>, edit out: Effects<R>) {
   if reason is not :normal { @spread(edit ended, reason, edit out.stops) }
-  for task in ended { @break_links(task, reason, edit out) }
+  for task in ended {
+    @break_links(task, reason, edit out)
+    @settle_monitors(task, reason, edit out)
+  }
 }
 
 // Stops each task that's linked to an ended one and doesn't trap exits, and adds it to `ended`.
@@ -31,5 +34,13 @@ fn Node.break_links(edit self, ended: TaskId, reason: Reason<R>, edit out: Effec
     if @traps_exits(partner) {
       out.notices.push(Notice { to: partner, about: ended, kind: :exit, reason })
     }
+  }
+}
+
+// Fires the monitors that watch an ended task, and removes the ones that it made.
+fn Node.settle_monitors(edit self, ended: TaskId, reason: Reason<R>, edit out: Effects<R>) {
+  for monitor in @monitors.involving(ended) {
+    @monitors.remove(monitor)
+    if @is_running(monitor.watcher) { out.notices.push(down_notice(monitor, reason)) }
   }
 }

@@ -1,4 +1,4 @@
-// The ids of nodes and tasks. They're plain data, so that they can travel in a runtime's messages.
+// The ids of nodes, tasks and monitors. They're plain data, so that they can travel in messages.
 
 // A node has to take a new id each time that it starts, or its new tasks would be mistaken for the
 // ones that it had before.
@@ -10,3 +10,8 @@ pub data TaskId { node: NodeId, number: Int }
 pub TaskId is Shown {
   fn text(self) -> Text { "<{Int(@node)}.{@number}>" }
 }
+
+// The number comes from the watcher's node, which never gives it to another monitor.
+pub data Monitor { watcher: TaskId, target: TaskId, number: Int }
+
+pub fn Monitor.involves(self, task: TaskId) -> Bool { task == @watcher or task == @target }

@@ -1,4 +1,4 @@
-import ../links { Effects, Node, NodeId, Notice, Reason, TaskId }
+import ../links { Effects, Monitor, Node, NodeId, Notice, Reason, TaskId }
 
 pub const boom: Reason<Text> = :failed("boom")
 
@@ -12,4 +12,8 @@ pub fn exit_notice(to: TaskId, about: TaskId, reason: Reason<Text>) -> Notice<Te
 
 pub fn link_failed(to: TaskId, about: TaskId, reason: Reason<Text>) -> Notice<Text> {
   Notice { to, about, kind: :link_failed, reason }
+}
+
+pub fn down_notice(monitor: Monitor, reason: Reason<Text>) -> Notice<Text> {
+  Notice { to: monitor.watcher, about: monitor.target, kind: :down(monitor), reason }
 }
