@@ -11,6 +11,7 @@ import ./core/effects { down_notice }
 import ./core/ids
 import ./core/link_table { LinkTable }
 import ./core/monitor_table { MonitorTable }
+import ./core/registry { Registry }
 
 pub type NodeId = ids.NodeId
 pub type TaskId = ids.TaskId
@@ -20,6 +21,7 @@ pub type Effects<R: Copy + Owned> = effects.Effects<R>
 pub type Stop<R: Copy + Owned> = effects.Stop<R>
 pub type Notice<R: Copy + Owned> = effects.Notice<R>
 pub type NoticeKind = effects.NoticeKind
+pub type Released = effects.Released
 
 // A call that fails changes nothing.
 pub type Refusal =
@@ -27,12 +29,15 @@ pub type Refusal =
   | not_running(TaskId)
   // This node never spawned the task whose exit was reported.
   | not_spawned_here(TaskId)
+  // This task already has the name.
+  | name_taken(TaskId)
 
 Refusal is Shown {
   fn text(self) -> Text {
     match self {
       :not_running(task) => "task {task} isn't running on this node"
       :not_spawned_here(task) => "task {task} wasn't spawned on this node"
+      :name_taken(owner) => "task {owner} already has that name"
     }
   }
 }
@@ -47,6 +52,7 @@ pub type Node<R: Copy + Owned> {
   running: Map<TaskId, Task> = Map(),
   links: LinkTable = LinkTable.new(),
   monitors: MonitorTable = MonitorTable.new(),
+  names: Registry = Registry.new(),
 }
 
 pub fn Node.new(id: NodeId) -> Node<R> { Node { id } }
@@ -131,6 +137,21 @@ pub fn Node.demonitor(edit self, monitor: Monitor) fails Refusal {
   @check_running(monitor.watcher)
   @monitors.remove(monitor)
 }
+
+// Returns the task that has this name. Each node has its own names.
+pub fn Node.find(self, name: Str) -> TaskId? { @names.owner(name) }
+
+// Gives a task a name, until it ends. A task can have several.
+pub fn Node.register(edit self, task: TaskId, name: Str) fails Refusal {
+  @check_running(task)
+  match @find(name) {
+    none => @names.add(name, task)
+    some(owner) => if owner != task { fail :name_taken(owner) }
+  }
+}
+
+// Frees a name, and returns the task that had it.
+pub fn Node.unregister(edit self, name: Str) -> ignorable TaskId? { @names.remove(name) }
 
 fn Node.check_running(self, task: TaskId) fails Refusal {
   if not @is_running(task) { fail :not_running(task) }

@@ -23,14 +23,20 @@ pub type NoticeKind =
   // A monitor fired.
   | down(Monitor)
 
+// A name that's free again, because the task that had it ended.
+pub data Released { name: Text, task: TaskId }
+
 pub data Effects<R: Copy + Owned> {
   // Each task comes after the one that caused it to stop.
   stops: List<Stop<R>> = [],
   // These are only for tasks that are still running.
   notices: List<Notice<R>> = [],
+  released: List<Released> = [],
 }
 
-pub fn Effects.is_empty(self) -> Bool { @stops.is_empty() and @notices.is_empty() }
+pub fn Effects.is_empty(self) -> Bool {
+  @stops.is_empty() and @notices.is_empty() and @released.is_empty()
+}
 
 pub fn down_notice<R: Copy + Owned>(monitor: Monitor, reason: Reason<R>) -> Notice<R> {
   Notice { to: monitor.watcher, about: monitor.target, kind: :down(monitor), reason }

@@ -9,6 +9,7 @@ fn Node.end(edit self, take ended: List<TaskId>, reason: Reason<R>, edit out: Ef
   for task in ended {
     @break_links(task, reason, edit out)
     @settle_monitors(task, reason, edit out)
+    @release_names(task, edit out)
   }
 }
 
@@ -42,5 +43,12 @@ fn Node.settle_monitors(edit self, ended: TaskId, reason: Reason<R>, edit out: E
   for monitor in @monitors.involving(ended) {
     @monitors.remove(monitor)
     if @is_running(monitor.watcher) { out.notices.push(down_notice(monitor, reason)) }
+  }
+}
+
+fn Node.release_names(edit self, ended: TaskId, edit out: Effects<R>) {
+  for name in @names.names_of(ended) {
+    _ = @names.remove(name)
+    out.released.push(Released { name, task: ended })
   }
 }
