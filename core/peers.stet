@@ -1,0 +1,71 @@
+// One node's connections to others. Connections and their signals are numbered, so that the rest of
+// the package sees each signal once at most, in order, and never after its connection was lost.
+
+import ./ids { NodeId, TaskId }
+import ./signal { Body, Signal }
+
+type Connection { sent: Int = 0, received: Int = 0 }
+
+pub type Peers {
+  // This outlives the connection, so that a lost connection's number can't be used again.
+  last_numbers: Map<NodeId, Int> = Map(),
+  connections: Map<NodeId, Connection> = Map(),
+}
+
+pub type Arrival =
+  | next
+  // It's a repeat, or its connection was lost.
+  | late
+  // An earlier signal hasn't arrived, or its connection hasn't been reported yet.
+  | early
+
+pub fn Peers.new() -> Peers { Peers {} }
+
+pub fn Peers.is_connected(self, peer: NodeId) -> Bool { @connections.has(peer) }
+
+// Returns the highest number that a connection to this peer has had, or 0 if there's been none.
+pub fn Peers.last_connection(self, peer: NodeId) -> Int { @last_numbers.get(peer) else 0 }
+
+pub fn Peers.open(edit self, peer: NodeId, connection: Int) {
+  require connection > @last_connection(peer)
+
+  @last_numbers[peer] = connection
+  @connections[peer] = Connection {}
+}
+
+// Gives up a connection and all earlier ones, and returns whether one of those was open.
+pub fn Peers.close(edit self, peer: NodeId, connection: Int) -> Bool {
+  if connection < @last_connection(peer) { return false }
+  @last_numbers[peer] = connection
+  @connections.swap_remove(peer) is not none
+}
+
+// Adds a signal to `out` if `to` is on a connected peer. Otherwise there's nobody to tell.
+pub fn Peers.send<R: Copy + Owned>(
+  edit self,
+  from: TaskId,
+  to: TaskId,
+  take body: Body<R>,
+  edit out: List<Signal<R>>,
+) {
+  connection = @last_connection(to.node)
+  edit open = @connections.get(to.node) else return
+  open.sent += 1
+  out.push(Signal { from, to, connection, sequence: open.sent, body })
+}
+
+pub fn Peers.arrival<R: Copy + Owned>(self, signal: Signal<R>) -> Arrival {
+  last = @last_connection(signal.from.node)
+  if signal.connection > last { return :early }
+  if signal.connection < last { return :late }
+  open = @connections.get(signal.from.node) else return :late
+  if signal.sequence <= open.received { return :late }
+  if signal.sequence - 1 == open.received { :next } else { :early }
+}
+
+// Records that the next signal from a peer has been handled.
+pub fn Peers.count_received(edit self, peer: NodeId) {
+  require @is_connected(peer)
+
+  @connections[peer].received += 1
+}

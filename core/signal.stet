@@ -1,0 +1,18 @@
+// What one node sends to another.
+
+import ./effects { Reason }
+import ./ids { TaskId }
+
+// The runtime carries a signal to the node `to.node`, and needn't look inside it.
+pub data Signal<R: Copy + Owned> {
+  from: TaskId,
+  to: TaskId,
+  // The number of the connection that it was sent on.
+  connection: Int,
+  // Its place among the signals sent in this direction on that connection, counting from 1.
+  sequence: Int,
+  body: Body<R>,
+}
+
+// A monitor is identified by its number, together with the signal's two tasks.
+pub type Body<R: Copy + Owned> = monitor(Int) | demonitor(Int) | down(Int, Reason<R>)
