@@ -5,13 +5,17 @@
 
 pub module
 
-part core/ending
+part core/ending, core/remote
 
 import ./core/effects { down_notice }
 import ./core/ids
 import ./core/link_table { LinkTable }
 import ./core/monitor_table { MonitorTable }
+import ./core/peers { Peers }
 import ./core/registry { Registry }
+import ./core/signal as wire
+
+pub type Body<R> = wire.Body<R>
 
 pub type NodeId = ids.NodeId
 pub type TaskId = ids.TaskId
@@ -22,6 +26,7 @@ pub type Stop<R: Copy + Owned> = effects.Stop<R>
 pub type Notice<R: Copy + Owned> = effects.Notice<R>
 pub type NoticeKind = effects.NoticeKind
 pub type Released = effects.Released
+pub type Signal<R: Copy + Owned> = wire.Signal<R>
 
 // A call that fails changes nothing.
 pub type Refusal =
@@ -31,6 +36,15 @@ pub type Refusal =
   | not_spawned_here(TaskId)
   // This task already has the name.
   | name_taken(TaskId)
+  // A node can't connect to itself.
+  | own_node
+  // A new connection's number has to be above this one.
+  | old_connection(Int)
+  // The signal is for this other node.
+  | wrong_node(NodeId)
+  // The signal overtook an earlier one, or the report of its connection. Give it again after that,
+  // or else drop the connection.
+  | too_early
 
 Refusal is Shown {
   fn text(self) -> Text {
@@ -38,6 +52,10 @@ Refusal is Shown {
       :not_running(task) => "task {task} isn't running on this node"
       :not_spawned_here(task) => "task {task} wasn't spawned on this node"
       :name_taken(owner) => "task {owner} already has that name"
+      :own_node => "a node can't connect to itself"
+      :old_connection(last) => "a new connection to that node needs a number above {last}"
+      :wrong_node(node) => "the signal is for node {Int(node)}"
+      :too_early => "the signal overtook an earlier one, or the report of its connection"
     }
   }
 }
@@ -53,6 +71,7 @@ pub type Node<R: Copy + Owned> {
   links: LinkTable = LinkTable.new(),
   monitors: MonitorTable = MonitorTable.new(),
   names: Registry = Registry.new(),
+  peers: Peers = Peers.new(),
 }
 
 pub fn Node.new(id: NodeId) -> Node<R> { Node { id } }
@@ -111,7 +130,7 @@ pub fn Node.unlink(edit self, task: TaskId, other: TaskId) fails Refusal {
   @links.remove(task, other)
 }
 
-// Whether a monitor has neither fired nor been removed.
+// Whether a monitor has neither fired nor been removed, as far as this node knows.
 pub fn Node.is_pending(self, monitor: Monitor) -> Bool { @monitors.has(monitor) }
 
 // Makes a new monitor, which fires once when its target ends. If the target is already gone, the
@@ -123,19 +142,27 @@ pub fn Node.monitor(edit self, watcher: TaskId, target: TaskId) -> (Monitor, Eff
   monitor = Monitor { watcher, target, number: @monitors_made }
 
   var out = Effects<R> {}
-  if @is_running(target) {
-    @monitors.add(monitor)
+  if @absence(target) is some(reason) {
+    out.notices.push(down_notice(monitor, reason))
   } else {
-    out.notices.push(down_notice(monitor, :no_task))
+    @monitors.add(monitor)
+    @peers.send(watcher, target, :monitor(monitor.number), edit out.signals)
   }
 
   (monitor, out)
 }
 
 // Removes a monitor for its watcher. If it has already fired or been removed, this does nothing.
-pub fn Node.demonitor(edit self, monitor: Monitor) fails Refusal {
+pub fn Node.demonitor(edit self, monitor: Monitor) -> Effects<R> fails Refusal {
   @check_running(monitor.watcher)
-  @monitors.remove(monitor)
+
+  var out = Effects<R> {}
+  if @is_pending(monitor) {
+    @monitors.remove(monitor)
+    @peers.send(monitor.watcher, monitor.target, :demonitor(monitor.number), edit out.signals)
+  }
+
+  out
 }
 
 // Returns the task that has this name. Each node has its own names.

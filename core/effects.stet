@@ -1,6 +1,7 @@
 // What a node asks its runtime to do.
 
 import ./ids { Monitor, TaskId }
+import ./signal { Signal }
 
 // Why a task ended, or is taken to have ended. Every reason but `normal` is abnormal.
 pub type Reason<R: Copy + Owned> =
@@ -8,6 +9,8 @@ pub type Reason<R: Copy + Owned> =
   | failed(R)
   // The task was already gone when a link or a monitor reached it.
   | no_task
+  // There's no connection to the task's node. The task may still be running there.
+  | no_connection
 
 // A task that the runtime has to stop, because of its link to `cause`.
 pub data Stop<R: Copy + Owned> { task: TaskId, cause: TaskId, reason: Reason<R> }
@@ -32,10 +35,12 @@ pub data Effects<R: Copy + Owned> {
   // These are only for tasks that are still running.
   notices: List<Notice<R>> = [],
   released: List<Released> = [],
+  // These have to be sent in order, after those of earlier calls.
+  signals: List<Signal<R>> = [],
 }
 
 pub fn Effects.is_empty(self) -> Bool {
-  @stops.is_empty() and @notices.is_empty() and @released.is_empty()
+  @stops.is_empty() and @notices.is_empty() and @released.is_empty() and @signals.is_empty()
 }
 
 pub fn down_notice<R: Copy + Owned>(monitor: Monitor, reason: Reason<R>) -> Notice<R> {

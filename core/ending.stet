@@ -2,8 +2,9 @@
 
 part of links
 
-// Spreads the exits of tasks that are no longer running, and then tells the survivors. All of the
-// stops are decided first, so that no notice goes to a task that's about to be stopped.
+// Spreads the exits of tasks that are no longer running, or no longer connected, and then tells the
+// survivors. The stops are all decided first, so that no notice goes to a task that's being
+// stopped.
 fn Node.end(edit self, take ended: List<TaskId>, reason: Reason<R>, edit out: Effects<R>) {
   if reason is not :normal { @spread(edit ended, reason, edit out.stops) }
   for task in ended {
@@ -42,7 +43,13 @@ fn Node.break_links(edit self, ended: TaskId, reason: Reason<R>, edit out: Effec
 fn Node.settle_monitors(edit self, ended: TaskId, reason: Reason<R>, edit out: Effects<R>) {
   for monitor in @monitors.involving(ended) {
     @monitors.remove(monitor)
-    if @is_running(monitor.watcher) { out.notices.push(down_notice(monitor, reason)) }
+    if monitor.watcher == ended {
+      @peers.send(ended, monitor.target, :demonitor(monitor.number), edit out.signals)
+    } else if @is_running(monitor.watcher) {
+      out.notices.push(down_notice(monitor, reason))
+    } else {
+      @peers.send(ended, monitor.watcher, :down(monitor.number, reason), edit out.signals)
+    }
   }
 }
 

@@ -1,6 +1,6 @@
 // The monitors that one node knows of, and that have neither fired nor been removed.
 
-import ./ids { Monitor, TaskId }
+import ./ids { Monitor, NodeId, TaskId }
 import ./task_index { TaskIndex }
 
 pub type MonitorTable { by_task: TaskIndex<Monitor> }
@@ -43,4 +43,14 @@ pub fn MonitorTable.involving(self, task: TaskId) -> List<Monitor> {
   }
 
   @by_task.values_of(task)
+}
+
+// Returns a node's tasks that are the watcher or the target of some monitor.
+pub fn MonitorTable.tasks_on(self, node: NodeId) -> List<TaskId> {
+  claim every task in result { task.node == node }
+  claim every monitor: Monitor, task: TaskId {
+    if @has(monitor) and monitor.involves(task) and task.node == node { result.has(task) }
+  }
+
+  @by_task.tasks_on(node)
 }

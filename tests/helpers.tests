@@ -4,6 +4,20 @@ pub const boom: Reason<Text> = :failed("boom")
 
 pub fn new_node(id: Int = 1) -> Node<Text> { Node.new(NodeId(id)) }
 
+// Returns nodes 1 and 2, with connection 1 between them.
+pub fn connected_nodes() -> (Node<Text>, Node<Text>) {
+  var left = new_node(1), right = new_node(2)
+  _ = left.connect(right.id, 1)
+  _ = right.connect(left.id, 1)
+  (left, right)
+}
+
+// Gives a node the one signal that a call sent.
+pub fn deliver(sent: Effects<Text>, edit node: Node<Text>) -> Effects<Text> {
+  [signal] = sent.signals else panic("expected one signal, but there are {sent.signals.size}")
+  node.receive(signal)
+}
+
 pub fn stopped(effects: Effects<Text>) -> List<TaskId> { effects.stops.map(stop => stop.task) }
 
 pub fn exit_notice(to: TaskId, about: TaskId, reason: Reason<Text>) -> Notice<Text> {

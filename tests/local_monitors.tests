@@ -39,8 +39,8 @@ test "two monitors of one target are independent" {
   target = node.spawn()
   (first, _) = node.monitor(watcher, target)
   (second, _) = node.monitor(watcher, target)
-  node.demonitor(first)
-  node.demonitor(first)
+  expect node.demonitor(first).is_empty()
+  expect node.demonitor(first).is_empty()
   expect node.exit(target, boom).notices == [down_notice(second, boom)]
 }
 
