@@ -107,17 +107,21 @@ pub fn Node.exit(edit self, task: TaskId, reason: Reason<R>) -> Effects<R> fails
   out
 }
 
+// Whether two tasks are linked, as far as this node knows.
 pub fn Node.is_linked(self, a: TaskId, b: TaskId) -> Bool { @links.has(a, b) }
 
-// Links two tasks, both ways. Two tasks have one link at most, and a task has none to itself.
+// Links two tasks, both ways. Two tasks have one link at most, and a task has none to itself. If
+// `other` is gone or has no connection, `task` gets a `link_failed` notice, now or later.
 pub fn Node.link(edit self, task: TaskId, other: TaskId) -> Effects<R> fails Refusal {
   @check_running(task)
 
   var out = Effects<R> {}
-  if not @is_running(other) {
-    out.notices.push(Notice { to: task, about: other, kind: :link_failed, reason: :no_task })
-  } else if task != other {
+  if @absence(other) is some(reason) {
+    out.notices.push(Notice { to: task, about: other, kind: :link_failed, reason })
+  } else if task != other and not @is_linked(task, other) {
     @links.add(task, other)
+    @peers.note_link(task, other)
+    @peers.send(task, other, :link, edit out.signals)
   }
 
   out
@@ -125,9 +129,14 @@ pub fn Node.link(edit self, task: TaskId, other: TaskId) -> Effects<R> fails Ref
 
 // Removes the link between two tasks, if there is one. This fails if a link has already stopped the
 // task, so that it's never told that it's safe when it isn't.
-pub fn Node.unlink(edit self, task: TaskId, other: TaskId) fails Refusal {
+pub fn Node.unlink(edit self, task: TaskId, other: TaskId) -> Effects<R> fails Refusal {
   @check_running(task)
   @links.remove(task, other)
+
+  // This is sent even if there was no link, since the other task's request may be on its way.
+  var out = Effects<R> {}
+  @peers.start_unlink(task, other, edit out.signals)
+  out
 }
 
 // Whether a monitor has neither fired nor been removed, as far as this node knows.

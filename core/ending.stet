@@ -35,6 +35,8 @@ fn Node.break_links(edit self, ended: TaskId, reason: Reason<R>, edit out: Effec
     @links.remove(ended, partner)
     if @traps_exits(partner) {
       out.notices.push(Notice { to: partner, about: ended, kind: :exit, reason })
+    } else {
+      @peers.send(ended, partner, :exit(reason), edit out.signals)
     }
   }
 }

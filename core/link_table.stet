@@ -1,6 +1,6 @@
 // The links that one node knows of.
 
-import ./ids { TaskId }
+import ./ids { NodeId, TaskId }
 import ./task_index { TaskIndex }
 
 pub type LinkTable { partners: TaskIndex<TaskId> }
@@ -35,6 +35,16 @@ pub fn LinkTable.partners_of(self, task: TaskId) -> List<TaskId> {
   claim every other: TaskId { result.has(other) == @has(task, other) }
 
   @partners.values_of(task)
+}
+
+// Returns a node's tasks that have links.
+pub fn LinkTable.tasks_on(self, node: NodeId) -> List<TaskId> {
+  claim every task in result { task.node == node }
+  claim every a: TaskId, b: TaskId {
+    if @has(a, b) and a.node == node { result.has(a) }
+  }
+
+  @partners.tasks_on(node)
 }
 
 // Whether x and y are a and b, in either order.

@@ -4,7 +4,16 @@
 import ./ids { NodeId, TaskId }
 import ./signal { Body, Signal }
 
-type Connection { sent: Int = 0, received: Int = 0 }
+// A local task's latest unlink from a remote one, until it's acknowledged. Whatever arrives from
+// the remote task until then was sent before its node knew of the unlink.
+pub data Unlink { number: Int, has_relinked: Bool = false }
+
+type Connection {
+  sent: Int = 0,
+  received: Int = 0,
+  // The key is the local task and then the remote one.
+  unlinks: Map<(TaskId, TaskId), Unlink> = Map(),
+}
 
 pub type Peers {
   // This outlives the connection, so that a lost connection's number can't be used again.
@@ -68,4 +77,36 @@ pub fn Peers.count_received(edit self, peer: NodeId) {
   require @is_connected(peer)
 
   @connections[peer].received += 1
+}
+
+pub fn Peers.pending_unlink(self, local: TaskId, remote: TaskId) -> Unlink? {
+  open = try @connections.get(remote.node)
+  open.unlinks.get((local, remote))
+}
+
+// Sends an unlink, if `other` is on a connected peer, and starts to wait for its acknowledgment.
+pub fn Peers.start_unlink<R: Copy + Owned>(
+  edit self,
+  local: TaskId,
+  other: TaskId,
+  edit out: List<Signal<R>>,
+) {
+  edit open = @connections.get(other.node) else return
+  number = open.sent + 1
+  open.unlinks[(local, other)] = Unlink { number }
+  @send(local, other, :unlink(number), edit out)
+}
+
+// Records that a task has linked again, in case its unlink is still pending.
+pub fn Peers.note_link(edit self, local: TaskId, other: TaskId) {
+  edit open = @connections.get(other.node) else return
+  if edit open.unlinks.get((local, other)) is some(unlink) { unlink.has_relinked = true }
+}
+
+// Handles an acknowledgment. It does nothing if the task has unlinked again since.
+pub fn Peers.finish_unlink(edit self, local: TaskId, remote: TaskId, number: Int) {
+  edit open = @connections.get(remote.node) else return
+  if open.unlinks.get((local, remote))?.number == number {
+    open.unlinks.swap_remove((local, remote))
+  }
 }

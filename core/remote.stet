@@ -23,7 +23,11 @@ pub fn Node.connect(edit self, peer: NodeId, connection: Int) -> Effects<R> fail
 // each of the peer's tasks had ended with `no_connection`. A later connection is left alone.
 pub fn Node.disconnect(edit self, peer: NodeId, connection: Int) -> Effects<R> {
   var out = Effects<R> {}
-  if @peers.close(peer, connection) { @end(@monitors.tasks_on(peer), :no_connection, edit out) }
+  if @peers.close(peer, connection) {
+    // A task may be listed twice, but then it has nothing left to end the second time.
+    @end(@links.tasks_on(peer) + @monitors.tasks_on(peer), :no_connection, edit out)
+  }
+
   out
 }
 
@@ -46,6 +50,19 @@ pub fn Node.receive(edit self, signal: Signal<R>) -> Effects<R> fails Refusal {
 
 fn Node.handle(edit self, local: TaskId, remote: TaskId, body: Body<R>, edit out: Effects<R>) {
   match body {
+    :link => @handle_link(local, remote, edit out)
+    :link_failed => if @is_settled_link(local, remote) {
+      @links.remove(local, remote)
+      out.notices.push(Notice { to: local, about: remote, kind: :link_failed, reason: :no_task })
+    }
+    :exit(reason) => if @is_settled_link(local, remote) {
+      @handle_exit(local, remote, reason, edit out)
+    }
+    :unlink(number) => {
+      @links.remove(local, remote)
+      @peers.send(local, remote, :unlink_ack(number), edit out.signals)
+    }
+    :unlink_ack(number) => @peers.finish_unlink(local, remote, number)
     :monitor(number) => if @is_running(local) {
       @monitors.add(Monitor { watcher: remote, target: local, number })
     } else {
@@ -61,6 +78,43 @@ fn Node.handle(edit self, local: TaskId, remote: TaskId, body: Body<R>, edit out
       }
     }
   }
+}
+
+fn Node.handle_link(edit self, local: TaskId, remote: TaskId, edit out: Effects<R>) {
+  // The pending unlink will remove the other end of this link, so this end mustn't be made. But if
+  // the task has linked again, that request follows the unlink, and restores the other end.
+  if @peers.pending_unlink(local, remote) is some(unlink) and not unlink.has_relinked { return }
+
+  if @is_running(local) {
+    @links.add(local, remote)
+  } else {
+    @peers.send(local, remote, :link_failed, edit out.signals)
+  }
+}
+
+// The remote task's other links are left alone, since each of them gets a signal of its own.
+fn Node.handle_exit(
+  edit self,
+  local: TaskId,
+  remote: TaskId,
+  reason: Reason<R>,
+  edit out: Effects<R>,
+) {
+  @links.remove(local, remote)
+  if @traps_exits(local) {
+    out.notices.push(Notice { to: local, about: remote, kind: :exit, reason })
+  } else if reason is not :normal {
+    @running.swap_remove(local)
+    out.stops.push(Stop { task: local, cause: remote, reason })
+    @end([local], reason, edit out)
+  }
+}
+
+// Whether news of a remote task's end is about a link that still exists. While an unlink is
+// pending, it's about the link that was removed. Any newer link then gets a `link_failed` of its
+// own.
+fn Node.is_settled_link(self, local: TaskId, remote: TaskId) -> Bool {
+  @is_linked(local, remote) and @peers.pending_unlink(local, remote) is none
 }
 
 // Says why a task can't be linked to or monitored, if this node can tell without asking another.

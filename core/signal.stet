@@ -14,5 +14,15 @@ pub data Signal<R: Copy + Owned> {
   body: Body<R>,
 }
 
-// A monitor is identified by its number, together with the signal's two tasks.
-pub type Body<R: Copy + Owned> = monitor(Int) | demonitor(Int) | down(Int, Reason<R>)
+pub type Body<R: Copy + Owned> =
+  | link
+  // This answers a link to a task that's gone.
+  | link_failed
+  | exit(Reason<R>)
+  // The acknowledgment repeats the unlink's number.
+  | unlink(Int)
+  | unlink_ack(Int)
+  // A monitor is identified by its number, together with the signal's two tasks.
+  | monitor(Int)
+  | demonitor(Int)
+  | down(Int, Reason<R>)

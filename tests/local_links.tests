@@ -64,7 +64,7 @@ test "one unlink removes a link, however often it was made" {
   b = node.spawn(each(true, false))
   _ = node.link(a, b)
   _ = node.link(a, b)
-  node.unlink(b, a)
+  expect node.unlink(b, a).is_empty()
   expect node.exit(a, boom).is_empty()
 }
 

@@ -1,0 +1,119 @@
+import ../links { Node, Reason, Stop, TaskId }
+import ./helpers { boom, connected_nodes, deliver, exit_notice, link_failed, new_node, stopped }
+
+// Returns two connected nodes, with a task on each. Both nodes know that the tasks are linked.
+fn linked_pair(traps_exits: Bool = false) -> (Node<Text>, TaskId, Node<Text>, TaskId) {
+  var (left, right) = connected_nodes()
+  a = left.spawn(traps_exits)
+  b = right.spawn()
+  _ = deliver(left.link(a, b), edit right)
+  (left, a, right, b)
+}
+
+test "an abnormal exit crosses a connection, and spreads on the other side" {
+  var (left, a, right, b) = linked_pair()
+  c = right.spawn()
+  _ = right.link(b, c)
+  expect deliver(left.exit(a, boom), edit right).stops
+    == [Stop { task: b, cause: a, reason: boom }, Stop { task: c, cause: b, reason: boom }]
+}
+
+test "a normal exit crosses a connection, and only removes the link" {
+  var (left, a, right, b) = linked_pair()
+  expect deliver(right.exit(b, :normal), edit left).is_empty()
+  expect left.is_running(a) and not left.is_linked(a, b)
+}
+
+test "a remote exit can be trapped" {
+  reason: Reason<Text> = each(:normal, boom)
+  var (left, a, right, b) = linked_pair(traps_exits: true)
+  effects = deliver(right.exit(b, reason), edit left)
+  expect effects.notices == [exit_notice(a, b, reason)] and effects.stops.is_empty()
+}
+
+test "a link that crosses its target's exit is reported, and stops nobody" {
+  var (left, right) = connected_nodes()
+  a = left.spawn()
+  b = right.spawn()
+  request = left.link(a, b)
+  _ = right.exit(b, each(:normal, boom))
+  expect deliver(deliver(request, edit right), edit left).notices == [link_failed(a, b, :no_task)]
+  expect left.is_running(a) and not left.is_linked(a, b)
+}
+
+test "a link fails if there's no connection" {
+  var left = new_node(1), right = new_node(2)
+  a = left.spawn()
+  b = right.spawn()
+  expect left.link(a, b).notices == [link_failed(a, b, :no_connection)]
+  expect left.is_running(a) and left.unlink(a, b).is_empty()
+}
+
+test "a lost connection is an abnormal exit, which spreads to other nodes" {
+  var (left, a, right, b) = linked_pair()
+  var third = new_node(3)
+  _ = left.connect(third.id, 1)
+  _ = third.connect(left.id, 1)
+  c = third.spawn(traps_exits: true)
+  _ = deliver(left.link(a, c), edit third)
+
+  lost = left.disconnect(right.id, 1)
+  expect lost.stops == [Stop { task: a, cause: b, reason: :no_connection }]
+  expect deliver(lost, edit third).notices == [exit_notice(c, a, :no_connection)]
+  expect stopped(right.disconnect(left.id, 1)) == [b]
+}
+
+test "an exit in flight doesn't reach a task that has unlinked" {
+  var (left, a, right, b) = linked_pair(each(true, false))
+  exit = right.exit(b, boom)
+  unlink = left.unlink(a, b)
+  expect deliver(exit, edit left).is_empty()
+  expect deliver(deliver(unlink, edit right), edit left).is_empty()
+  expect left.disconnect(right.id, 1).is_empty() and left.is_running(a)
+}
+
+test "an exit in flight doesn't use a new link in place of the one that was removed" {
+  var (left, a, right, b) = linked_pair()
+  exit = right.exit(b, boom)
+  ack = deliver(left.unlink(a, b), edit right)
+  refusal = deliver(left.link(a, b), edit right)
+
+  expect deliver(exit, edit left).is_empty() and deliver(ack, edit left).is_empty()
+  expect deliver(refusal, edit left).notices == [link_failed(a, b, :no_task)]
+}
+
+test "an unlink also cancels a link that hasn't arrived yet" {
+  var (left, right) = connected_nodes()
+  parent = left.spawn()
+  child = right.spawn()
+  request = right.link(child, parent)
+  exit = right.exit(child, boom)
+
+  _ = left.unlink(parent, child)
+  expect deliver(request, edit left).is_empty() and deliver(exit, edit left).is_empty()
+}
+
+test "an earlier unlink's acknowledgment doesn't finish a later one" {
+  var (left, a, right, b) = linked_pair()
+  first_ack = deliver(left.unlink(a, b), edit right)
+  request = right.link(b, a)
+  _ = left.unlink(a, b)
+
+  _ = deliver(first_ack, edit left)
+  _ = deliver(request, edit left)
+  expect not left.is_linked(a, b)
+}
+
+test "either task can link again after an unlink" {
+  var (left, a, right, b) = linked_pair()
+  _ = deliver(deliver(left.unlink(a, b), edit right), edit left)
+  expect not left.is_linked(a, b) and not right.is_linked(b, a)
+
+  _ = if each(true, false) {
+    deliver(left.link(a, b), edit right)
+  } else {
+    deliver(right.link(b, a), edit left)
+  }
+
+  expect stopped(deliver(right.exit(b, boom), edit left)) == [a]
+}
