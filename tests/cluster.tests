@@ -1,0 +1,68 @@
+// Three nodes, and the signals in flight between them.
+
+import ../links { Effects, Node, NodeId, Signal, TaskId }
+import ./helpers { new_node }
+
+pub const node_count = 3
+
+pub data Cluster {
+  nodes: List<Node<Text>>,
+  // A queue for each sender and receiver.
+  wires: Map<(NodeId, NodeId), Deque<Signal<Text>>> = Map(),
+  // All that the nodes have asked for, apart from signals, since `take_effects` was last called.
+  effects: Effects<Text> = Effects {},
+}
+
+pub fn Cluster.new() -> Cluster {
+  var cluster = Cluster { nodes: List.filled_by(node_count, id => new_node(id)) }
+  for a in 0..node_count {
+    for b in 0..a { cluster.connect(NodeId(a), NodeId(b)) }
+  }
+
+  cluster
+}
+
+pub fn Cluster.node(self, id: NodeId) -> edit Node<Text> { @nodes[Int(id)] }
+
+pub fn Cluster.is_running(self, task: TaskId) -> Bool { @node(task.node).is_running(task) }
+
+pub fn Cluster.apply(edit self, effects: Effects<Text>) {
+  @effects.stops.extend(effects.stops)
+  @effects.notices.extend(effects.notices)
+  @effects.released.extend(effects.released)
+  for signal in effects.signals {
+    @wires.get_or_insert((signal.from.node, signal.to.node), Deque()).push_back(signal)
+  }
+}
+
+pub fn Cluster.take_effects(edit self) -> Effects<Text> { replace(edit @effects, Effects {}) }
+
+pub fn Cluster.connect(edit self, a: NodeId, b: NodeId) {
+  connection = max(@node(a).last_connection(b), @node(b).last_connection(a)) + 1
+  @apply(@node(a).connect(b, connection))
+  @apply(@node(b).connect(a, connection))
+}
+
+// Only one node notices. What's in flight still arrives, as it might from a slow reader.
+pub fn Cluster.disconnect(edit self, id: NodeId, peer: NodeId) {
+  @apply(@node(id).disconnect(peer, @node(id).last_connection(peer)))
+}
+
+pub fn Cluster.deliver_one(edit self, from: NodeId, to: NodeId) {
+  edit wire = @wires.get((from, to)) else return
+  signal = wire.pop_front() else return
+  @apply(@node(to).receive(signal))
+}
+
+// Returns a sender and a receiver that have a signal in flight.
+pub fn Cluster.busy_wire(self) -> (NodeId, NodeId)? {
+  for ends, wire in @wires {
+    if not wire.is_empty() { return ends }
+  }
+
+  none
+}
+
+pub fn Cluster.deliver_all(edit self) {
+  while @busy_wire() is some((from, to)) { @deliver_one(from, to) }
+}
