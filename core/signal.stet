@@ -1,5 +1,7 @@
 // What one node sends to another.
 
+import bytes { Bytes }
+import json { Json }
 import ./effects { Reason }
 import ./ids { TaskId }
 
@@ -13,6 +15,9 @@ pub data Signal<R: Copy + Owned> {
   sequence: Int,
   body: Body<R>,
 }
+
+Signal<R: Bytes<For> + Copy + Owned> is Bytes
+Signal<R: Json + Copy + Owned> is Json
 
 pub type Body<R: Copy + Owned> =
   | link
