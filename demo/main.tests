@@ -1,0 +1,21 @@
+import system { FakeLog, FakeStdout }
+
+test "the demo tells its story" {
+  var stdout = FakeStdout.new()
+  code = with Console = edit stdout, Log = FakeLog.new() { main() }
+  expect code == 0
+  expect stdout.out.utf8_lossy().lines() == [
+    "A worker's helper crashes.",
+    `  stop worker 1, since the helper failed with "disk full"`,
+    "  the name db is free",
+    `  tell the supervisor that worker 1 failed with "disk full" (link)`,
+    "A client monitors that worker, too late.",
+    "  tell the client that worker 1 was already gone (monitor)",
+    "The supervisor unlinks from a worker whose crash is already in flight.",
+    "  the name db is free",
+    "The connection is lost.",
+    "  tell the supervisor that worker 3 can't be reached (link)",
+    "  stop worker 3, since the supervisor can't be reached",
+    "  the name db is free",
+  ]
+}
