@@ -1,0 +1,65 @@
+// Runs the shapes that would overflow a stack or take quadratic time, each with many tasks.
+
+import links { Effects, Node, NodeId, Reason }
+
+const task_count = 500_000
+const boom: Reason<Text> = :failed("boom")
+
+fn check(holds: Bool, what: Str) {
+  if not holds { panic("expected {what}") }
+}
+
+fn long_chain() {
+  var node = Node<Text>.new(NodeId(1))
+  chain = List.filled_by(task_count, _ => node.spawn())
+  for at in 1..chain.size { _ = node.link(chain[at - 1], chain[at]) }
+  check(node.exit(chain[0], boom).stops.size == task_count - 1, "the whole chain to stop")
+}
+
+fn busy_supervisor() {
+  var node = Node<Text>.new(NodeId(1))
+  supervisor = node.spawn(traps_exits: true)
+  workers = List.filled_by(task_count, _ => node.spawn())
+  for at, worker in workers {
+    _ = node.link(supervisor, worker)
+    _ = node.monitor(supervisor, worker)
+    node.register(worker, "worker {at}")
+  }
+
+  for worker in workers {
+    effects = node.exit(worker, boom)
+    check(effects.notices.size == 2 and effects.released.size == 1, "two notices and a name")
+  }
+}
+
+fn deliver(sent: Effects<Text>, edit node: Node<Text>) {
+  for signal in sent.signals { check(node.receive(signal).is_empty(), "no answer") }
+}
+
+fn lost_connections() {
+  var left = Node<Text>.new(NodeId(1)), right = Node<Text>.new(NodeId(2))
+  _ = left.connect(right.id, 1)
+  _ = right.connect(left.id, 1)
+  server = left.spawn(traps_exits: true)
+  for _ in 0..task_count { deliver(right.link(right.spawn(), server), edit left) }
+
+  // Another peer's troubles mustn't cost a visit to each of those links.
+  for connection in 1..=task_count {
+    check(left.connect(NodeId(3), connection).is_empty(), "an idle peer to affect nobody")
+  }
+
+  check(left.disconnect(right.id, 1).notices.size == task_count, "a notice for each client")
+  check(right.disconnect(left.id, 1).stops.size == task_count, "each client to stop")
+}
+
+fn timed<E>(name: Str, run: fn() fails E) {
+  start = Clock.monotonic()
+  run()
+  Console.print("{name}: {(Clock.monotonic() - start).ms()} ms")
+}
+
+fn main() {
+  timed("a long chain", () => long_chain())
+  timed("a busy supervisor", () => busy_supervisor())
+  timed("lost connections", () => lost_connections())
+}
