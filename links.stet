@@ -102,9 +102,8 @@ pub fn Node.set_traps_exits(edit self, task: TaskId, traps_exits: Bool) fails Re
 pub fn Node.exit(edit self, task: TaskId, reason: Reason<R>) -> Effects<R> fails Refusal {
   if task.node != @id or not 1 <= task.number <= @tasks_spawned { fail :not_spawned_here(task) }
 
-  var out = Effects<R> {}
-  if @running.swap_remove(task) is not none { @end([task], reason, edit out) }
-  out
+  if @running.swap_remove(task) is none { return Effects {} }
+  @end([task], reason)
 }
 
 // Whether two tasks are linked, as far as this node knows.

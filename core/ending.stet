@@ -5,18 +5,21 @@ part of links
 // Spreads the exits of tasks that are no longer running, or no longer connected, and then tells the
 // survivors. The stops are all decided first, so that no notice goes to a task that's being
 // stopped.
-fn Node.end(edit self, take ended: List<TaskId>, reason: Reason<R>, edit out: Effects<R>) {
-  if reason is not :normal { @spread(edit ended, reason, edit out.stops) }
+fn Node.end(edit self, take ended: List<TaskId>, reason: Reason<R>) -> Effects<R> {
+  var out = Effects<R> {}
+  if reason is not :normal { out.stops = @spread(edit ended, reason) }
   for task in ended {
     @break_links(task, reason, edit out)
     @settle_monitors(task, reason, edit out)
     @release_names(task, edit out)
   }
+
+  out
 }
 
 // Stops each task that's linked to an ended one and doesn't trap exits, and adds it to `ended`.
-fn Node.spread(edit self, edit ended: List<TaskId>, reason: Reason<R>, edit stops: List<Stop<R>>) {
-  var next = 0
+fn Node.spread(edit self, edit ended: List<TaskId>, reason: Reason<R>) -> List<Stop<R>> {
+  var stops = List<Stop<R>>(), next = 0
   while next < ended.size {
     cause = ended[next]
     next += 1
@@ -28,6 +31,8 @@ fn Node.spread(edit self, edit ended: List<TaskId>, reason: Reason<R>, edit stop
       }
     }
   }
+
+  stops
 }
 
 fn Node.break_links(edit self, ended: TaskId, reason: Reason<R>, edit out: Effects<R>) {

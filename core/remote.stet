@@ -22,41 +22,36 @@ pub fn Node.connect(edit self, peer: NodeId, connection: Int) -> Effects<R> fail
 // Reports that a connection was lost, and with it any earlier one. To this node's tasks, it's as if
 // each of the peer's tasks had ended with `no_connection`. A later connection is left alone.
 pub fn Node.disconnect(edit self, peer: NodeId, connection: Int) -> Effects<R> {
-  var out = Effects<R> {}
-  if @peers.close(peer, connection) {
-    // A task may be listed twice, but then it has nothing left to end the second time.
-    @end(@links.tasks_on(peer) + @monitors.tasks_on(peer), :no_connection, edit out)
-  }
+  if not @peers.close(peer, connection) { return Effects {} }
 
-  out
+  // A task may be listed twice, but then it has nothing left to end the second time.
+  @end(@links.tasks_on(peer) + @monitors.tasks_on(peer), :no_connection)
 }
 
 // Reports a signal from another node. A repeat does nothing, nor does one from a lost connection.
 pub fn Node.receive(edit self, signal: Signal<R>) -> Effects<R> fails Refusal {
   if signal.to.node != @id { fail :wrong_node(signal.to.node) }
 
-  var out = Effects<R> {}
   match @peers.arrival(signal) {
     :early => fail :too_early
-    :late => {}
+    :late => Effects {}
     :next => {
       @peers.count_received(signal.from.node)
-      @handle(signal.to, signal.from, signal.body, edit out)
+      @handle(signal.to, signal.from, signal.body)
     }
   }
-
-  out
 }
 
-fn Node.handle(edit self, local: TaskId, remote: TaskId, body: Body<R>, edit out: Effects<R>) {
+fn Node.handle(edit self, local: TaskId, remote: TaskId, body: Body<R>) -> Effects<R> {
+  var out = Effects<R> {}
   match body {
-    :link => @handle_link(local, remote, edit out)
+    :link => @handle_link(local, remote, edit out.signals)
     :link_failed => if @is_settled_link(local, remote) {
       @links.remove(local, remote)
       out.notices.push(Notice { to: local, about: remote, kind: :link_failed, reason: :no_task })
     }
     :exit(reason) => if @is_settled_link(local, remote) {
-      @handle_exit(local, remote, reason, edit out)
+      out = @handle_exit(local, remote, reason)
     }
     :unlink(number) => {
       @links.remove(local, remote)
@@ -78,9 +73,11 @@ fn Node.handle(edit self, local: TaskId, remote: TaskId, body: Body<R>, edit out
       }
     }
   }
+
+  out
 }
 
-fn Node.handle_link(edit self, local: TaskId, remote: TaskId, edit out: Effects<R>) {
+fn Node.handle_link(edit self, local: TaskId, remote: TaskId, edit signals: List<Signal<R>>) {
   // The pending unlink will remove the other end of this link, so this end mustn't be made. But if
   // the task has linked again, that request follows the unlink, and restores the other end.
   if @peers.pending_unlink(local, remote) is some(unlink) and not unlink.has_relinked { return }
@@ -88,26 +85,23 @@ fn Node.handle_link(edit self, local: TaskId, remote: TaskId, edit out: Effects<
   if @is_running(local) {
     @links.add(local, remote)
   } else {
-    @peers.send(local, remote, :link_failed, edit out.signals)
+    @peers.send(local, remote, :link_failed, edit signals)
   }
 }
 
 // The remote task's other links are left alone, since each of them gets a signal of its own.
-fn Node.handle_exit(
-  edit self,
-  local: TaskId,
-  remote: TaskId,
-  reason: Reason<R>,
-  edit out: Effects<R>,
-) {
+fn Node.handle_exit(edit self, local: TaskId, remote: TaskId, reason: Reason<R>) -> Effects<R> {
   @links.remove(local, remote)
   if @traps_exits(local) {
-    out.notices.push(Notice { to: local, about: remote, kind: :exit, reason })
-  } else if reason is not :normal {
-    @running.swap_remove(local)
-    out.stops.push(Stop { task: local, cause: remote, reason })
-    @end([local], reason, edit out)
+    return Effects { notices: [Notice { to: local, about: remote, kind: :exit, reason }] }
   }
+
+  if reason is :normal { return Effects {} }
+
+  @running.swap_remove(local)
+  var out = @end([local], reason)
+  out.stops.insert(0, Stop { task: local, cause: remote, reason })
+  out
 }
 
 // Whether news of a remote task's end is about a link that still exists. While an unlink is
