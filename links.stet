@@ -5,7 +5,7 @@
 
 pub module
 
-part core/ending, core/remote
+part core/ending, core/remote, core/rules
 
 import ./core/effects { down_notice }
 import ./core/ids
@@ -14,8 +14,6 @@ import ./core/monitor_table { MonitorTable }
 import ./core/peers { Peers }
 import ./core/registry { Registry }
 import ./core/signal as wire
-
-pub type Body<R> = wire.Body<R>
 
 pub type NodeId = ids.NodeId
 pub type TaskId = ids.TaskId
@@ -27,6 +25,7 @@ pub type Notice<R: Copy + Owned> = effects.Notice<R>
 pub type NoticeKind = effects.NoticeKind
 pub type Released = effects.Released
 pub type Signal<R: Copy + Owned> = wire.Signal<R>
+pub type Body<R: Copy + Owned> = wire.Body<R>
 
 // A call that fails changes nothing.
 pub type Refusal =
@@ -73,8 +72,15 @@ pub type Node<R: Copy + Owned> {
   names: Registry = Registry.new(),
   peers: Peers = Peers.new(),
 }
+  claim every pub method {
+    if (old self).is_valid() { @is_valid() }
+  }
 
-pub fn Node.new(id: NodeId) -> Node<R> { Node { id } }
+pub fn Node.new(id: NodeId) -> Node<R> {
+  claim result.is_valid()
+
+  Node { id }
+}
 
 // Reports a new task. To spawn one with a link, report the link before you let the task run.
 pub fn Node.spawn(edit self, traps_exits: Bool = false) -> TaskId {
@@ -100,8 +106,7 @@ pub fn Node.set_traps_exits(edit self, task: TaskId, traps_exits: Bool) fails Re
 // Reports that a task has ended. The task itself isn't among the result's stops. A task can end by
 // itself just as a link stops it, so a second report does nothing.
 pub fn Node.exit(edit self, task: TaskId, reason: Reason<R>) -> Effects<R> fails Refusal {
-  if task.node != @id or not 1 <= task.number <= @tasks_spawned { fail :not_spawned_here(task) }
-
+  if not @has_spawned(task) { fail :not_spawned_here(task) }
   if @running.swap_remove(task) is none { return Effects {} }
   @end([task], reason)
 }
@@ -187,6 +192,10 @@ pub fn Node.register(edit self, task: TaskId, name: Str) fails Refusal {
 
 // Frees a name, and returns the task that had it.
 pub fn Node.unregister(edit self, name: Str) -> ignorable TaskId? { @names.remove(name) }
+
+fn Node.has_spawned(self, task: TaskId) -> Bool {
+  task.node == @id and 1 <= task.number <= @tasks_spawned
+}
 
 fn Node.check_running(self, task: TaskId) fails Refusal {
   if not @is_running(task) { fail :not_running(task) }

@@ -28,6 +28,14 @@ pub type Arrival =
   // An earlier signal hasn't arrived, or its connection hasn't been reported yet.
   | early
 
+// Whether two values differ only in how many signals they've counted.
+pub spec fn Peers.is_like(self, other: Peers) -> Bool {
+  (every peer: NodeId {
+    @is_connected(peer) == other.is_connected(peer)
+      and @last_connection(peer) == other.last_connection(peer)
+  }) and every a: TaskId, b: TaskId { @pending_unlink(a, b) == other.pending_unlink(a, b) }
+}
+
 pub fn Peers.new() -> Peers { Peers {} }
 
 pub fn Peers.is_connected(self, peer: NodeId) -> Bool { @connections.has(peer) }
@@ -57,6 +65,8 @@ pub fn Peers.send<R: Copy + Owned>(
   take body: Body<R>,
   edit out: List<Signal<R>>,
 ) {
+  claim @is_like(old self)
+
   connection = @last_connection(to.node)
   edit open = @connections.get(to.node) else return
   open.sent += 1

@@ -43,6 +43,9 @@ pub fn Node.receive(edit self, signal: Signal<R>) -> Effects<R> fails Refusal {
 }
 
 fn Node.handle(edit self, local: TaskId, remote: TaskId, body: Body<R>) -> Effects<R> {
+  proved require local.node == @id and @is_connected(remote.node)
+  claim if (old self).is_valid() { @is_valid() }
+
   var out = Effects<R> {}
   match body {
     :link => @handle_link(local, remote, edit out.signals)
@@ -91,6 +94,8 @@ fn Node.handle_link(edit self, local: TaskId, remote: TaskId, edit signals: List
 
 // The remote task's other links are left alone, since each of them gets a signal of its own.
 fn Node.handle_exit(edit self, local: TaskId, remote: TaskId, reason: Reason<R>) -> Effects<R> {
+  claim if (old self).is_valid() { @is_valid() }
+
   @links.remove(local, remote)
   if @traps_exits(local) {
     return Effects { notices: [Notice { to: local, about: remote, kind: :exit, reason }] }
