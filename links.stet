@@ -75,6 +75,9 @@ pub type Node<R: Copy + Owned> {
   claim every pub method {
     if (old self).is_valid() { @is_valid() }
   }
+  claim every pub method except [exit, monitor, demonitor, connect, disconnect, receive] {
+    identical(@monitors, old @monitors)
+  }
 
 pub fn Node.new(id: NodeId) -> Node<R> {
   claim result.is_valid()
@@ -106,6 +109,12 @@ pub fn Node.set_traps_exits(edit self, task: TaskId, traps_exits: Bool) fails Re
 // Reports that a task has ended. The task itself isn't among the result's stops. A task can end by
 // itself just as a link stops it, so a second report does nothing.
 pub fn Node.exit(edit self, task: TaskId, reason: Reason<R>) -> Effects<R> fails Refusal {
+  claim if succeeds {
+    not @is_running(task) and @fired_once(old self, result.notices)
+  }
+
+  claim if succeeds and (old self).is_valid() { @kept_live_monitors(old self) }
+
   if not @has_spawned(task) { fail :not_spawned_here(task) }
   if @running.swap_remove(task) is none { return Effects {} }
   @end([task], reason)
@@ -150,6 +159,26 @@ pub fn Node.is_pending(self, monitor: Monitor) -> Bool { @monitors.has(monitor) 
 // notice is in this call's effects. A monitor is removed when its watcher ends.
 pub fn Node.monitor(edit self, watcher: TaskId, target: TaskId) -> (Monitor, Effects<R>)
     fails Refusal {
+  claim fails == not (old self).is_running(watcher)
+  claim if succeeds and (old self).is_valid() {
+    (made, out) = result
+    made.watcher == watcher
+      and made.target == target
+      and out.notices.size == firings(out.notices, made)
+      and firings(out.notices, made) == if @is_pending(made) { 0 } else { 1 }
+  }
+
+  // It's a new monitor, which waits exactly if its target may be running.
+  claim if succeeds and (old self).is_valid() {
+    result.0.number > old @monitors_made
+      and not (old self).is_pending(result.0)
+      and @is_pending(result.0) == @is_reachable(target)
+  }
+
+  claim if succeeds {
+    every m: Monitor { m == result.0 or @is_pending(m) == (old self).is_pending(m) }
+  }
+
   @check_running(watcher)
   @monitors_made += 1
   monitor = Monitor { watcher, target, number: @monitors_made }
@@ -167,6 +196,14 @@ pub fn Node.monitor(edit self, watcher: TaskId, target: TaskId) -> (Monitor, Eff
 
 // Removes a monitor for its watcher. If it has already fired or been removed, this does nothing.
 pub fn Node.demonitor(edit self, monitor: Monitor) -> Effects<R> fails Refusal {
+  claim fails == not (old self).is_running(monitor.watcher)
+  claim if succeeds { result.notices.is_empty() }
+  claim if succeeds {
+    every m: Monitor {
+      @is_pending(m) == ((old self).is_pending(m) and m != monitor)
+    }
+  }
+
   @check_running(monitor.watcher)
 
   var out = Effects<R> {}

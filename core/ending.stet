@@ -21,6 +21,10 @@ fn Node.end(edit self, take ended: List<TaskId>, reason: Reason<R>) -> Effects<R
   }
 
   claim if (old self).is_tidy_except(old ended) { @is_tidy_except([]) }
+  claim @fired_once(old self, result.notices)
+  claim if (old self).has_valid_ids() and (old self).has_just_lost(old ended) {
+    @kept_live_monitors(old self)
+  }
 
   var out = Effects<R> {}
   if reason is not :normal { out.stops = @spread(edit ended, reason) }
@@ -35,6 +39,7 @@ fn Node.end(edit self, take ended: List<TaskId>, reason: Reason<R>) -> Effects<R
     })
 
     invariant @peers.is_like(before.peers)
+    invariant @fired_once(before, out.notices)
     invariant every a: TaskId, b: TaskId {
       @is_linked(a, b)
         == (before.is_linked(a, b) and not ended[..at].has(a) and not ended[..at].has(b))
@@ -58,7 +63,7 @@ fn Node.end(edit self, take ended: List<TaskId>, reason: Reason<R>) -> Effects<R
 
     @break_links(task, reason, edit out)
     @settle_monitors(task, reason, edit out)
-    @release_names(task, edit out)
+    @release_names(task, edit out.released)
   }
 
   out
@@ -100,8 +105,11 @@ fn Node.break_links(edit self, ended: TaskId, reason: Reason<R>, edit out: Effec
     @is_linked(a, b) == ((old self).is_linked(a, b) and a != ended and b != ended)
   }
 
+  claim every m: Monitor { firings(out.notices, m) == firings(old out.notices, m) }
+
   partners = @links.partners_of(ended)
   for at, partner in partners {
+    invariant every m: Monitor { firings(out.notices, m) == firings(old out.notices, m) }
     invariant @peers.is_like(old @peers)
     invariant every a: TaskId, b: TaskId {
       @is_linked(a, b)
@@ -127,25 +135,41 @@ fn Node.settle_monitors(edit self, ended: TaskId, reason: Reason<R>, edit out: E
     @is_pending(m) == ((old self).is_pending(m) and not m.involves(ended))
   }
 
+  claim every m: Monitor {
+    firings(out.notices, m)
+      == firings(old out.notices, m)
+        + if (old self).is_pending(m) and m.involves(ended) and @is_running(m.watcher) {
+          1
+        } else {
+          0
+        }
+  }
+
   monitors = @monitors.involving(ended)
   for at, monitor in monitors {
+    invariant every m: Monitor {
+      firings(out.notices, m)
+        == firings(old out.notices, m)
+          + if monitors[..at].has(m) and @is_running(m.watcher) { 1 } else { 0 }
+    }
+
     invariant @peers.is_like(old @peers)
     invariant every m: Monitor {
       @is_pending(m) == ((old self).is_pending(m) and not monitors[..at].has(m))
     }
 
     @monitors.remove(monitor)
-    if monitor.watcher == ended {
-      @peers.send(ended, monitor.target, :demonitor(monitor.number), edit out.signals)
-    } else if @is_running(monitor.watcher) {
+    if @is_running(monitor.watcher) {
       out.notices.push(down_notice(monitor, reason))
+    } else if monitor.watcher == ended {
+      @peers.send(ended, monitor.target, :demonitor(monitor.number), edit out.signals)
     } else {
       @peers.send(ended, monitor.watcher, :down(monitor.number, reason), edit out.signals)
     }
   }
 }
 
-fn Node.release_names(edit self, ended: TaskId, edit out: Effects<R>) {
+fn Node.release_names(edit self, ended: TaskId, edit released: List<Released>) {
   claim identical(self, Node { ..old self, names: @names })
   claim every name: Text {
     @find(name) == if (old self).find(name) == ended { none } else { (old self).find(name) }
@@ -158,6 +182,6 @@ fn Node.release_names(edit self, ended: TaskId, edit out: Effects<R>) {
     }
 
     _ = @names.remove(name)
-    out.released.push(Released { name, task: ended })
+    released.push(Released { name, task: ended })
   }
 }

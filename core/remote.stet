@@ -10,6 +10,18 @@ pub fn Node.last_connection(self, peer: NodeId) -> Int { @peers.last_connection(
 // Reports a new connection. Both nodes have to give it the same number, which has to be above the
 // `last_connection` of each. If an earlier connection to the peer is still open, that one is lost.
 pub fn Node.connect(edit self, peer: NodeId, connection: Int) -> Effects<R> fails Refusal {
+  claim if succeeds { @fired_once(old self, result.notices) }
+  claim if succeeds and (old self).is_valid() {
+    every m: Monitor {
+      crosses = m.watcher.node == peer or m.target.node == peer
+      @is_pending(m)
+        == ((old self).is_pending(m)
+          and not crosses
+          and @is_reachable(m.watcher)
+          and @is_reachable(m.target))
+    }
+  }
+
   if peer == @id { fail :own_node }
   last = @last_connection(peer)
   if connection <= last { fail :old_connection(last) }
@@ -22,6 +34,9 @@ pub fn Node.connect(edit self, peer: NodeId, connection: Int) -> Effects<R> fail
 // Reports that a connection was lost, and with it any earlier one. To this node's tasks, it's as if
 // each of the peer's tasks had ended with `no_connection`. A later connection is left alone.
 pub fn Node.disconnect(edit self, peer: NodeId, connection: Int) -> Effects<R> {
+  claim @fired_once(old self, result.notices)
+  claim if (old self).is_valid() { @kept_live_monitors(old self) }
+
   if not @peers.close(peer, connection) { return Effects {} }
 
   // A task may be listed twice, but then it has nothing left to end the second time.
@@ -30,6 +45,11 @@ pub fn Node.disconnect(edit self, peer: NodeId, connection: Int) -> Effects<R> {
 
 // Reports a signal from another node. A repeat does nothing, nor does one from a lost connection.
 pub fn Node.receive(edit self, signal: Signal<R>) -> Effects<R> fails Refusal {
+  claim if succeeds and (old self).is_valid() { @fired_once(old self, result.notices) }
+  claim if (old self).is_valid() and (old @peers).arrival(signal) is :next and succeeds {
+    @kept_own_monitors(old self, signal.to, signal.from, signal.body)
+  }
+
   if signal.to.node != @id { fail :wrong_node(signal.to.node) }
 
   match @peers.arrival(signal) {
@@ -44,6 +64,10 @@ pub fn Node.receive(edit self, signal: Signal<R>) -> Effects<R> fails Refusal {
 
 fn Node.handle(edit self, local: TaskId, remote: TaskId, body: Body<R>) -> Effects<R> {
   proved require local.node == @id and @is_connected(remote.node)
+  claim if (old self).is_valid() {
+    @fired_once(old self, result.notices) and @kept_own_monitors(old self, local, remote, body)
+  }
+
   claim if (old self).is_valid() { @is_valid() }
 
   var out = Effects<R> {}
@@ -94,7 +118,11 @@ fn Node.handle_link(edit self, local: TaskId, remote: TaskId, edit signals: List
 
 // The remote task's other links are left alone, since each of them gets a signal of its own.
 fn Node.handle_exit(edit self, local: TaskId, remote: TaskId, reason: Reason<R>) -> Effects<R> {
+  proved require local.node == @id
   claim if (old self).is_valid() { @is_valid() }
+  claim if (old self).is_valid() {
+    @fired_once(old self, result.notices) and @kept_live_monitors(old self)
+  }
 
   @links.remove(local, remote)
   if @traps_exits(local) {

@@ -37,3 +37,47 @@ spec fn Node.is_tidy_except(self, ended: [TaskId]) -> Bool {
       if @find(name) is some(task) { @is_running(task) or ended.has(task) }
     }
 }
+
+// Counts the notices that say that a monitor fired.
+pub spec fn firings<R: Copy + Owned>(notices: [Notice<R>], monitor: Monitor) -> Int {
+  notices.count(notice => notice.kind == :down(monitor))
+}
+
+// Each monitor that stopped being pending fired once, unless its watcher isn't running here. No
+// other monitor fired.
+pub spec fn Node.fired_once(self, before: Node<R>, notices: [Notice<R>]) -> Bool {
+  every m: Monitor {
+    firings(notices, m)
+      == if before.is_pending(m) and not @is_pending(m) and @is_running(m.watcher) { 1 } else { 0 }
+  }
+}
+
+// The monitors that are still pending are exactly those that haven't lost either of their tasks.
+pub spec fn Node.kept_live_monitors(self, before: Node<R>) -> Bool {
+  every m: Monitor {
+    @is_pending(m)
+      == (before.is_pending(m) and @is_reachable(m.watcher) and @is_reachable(m.target))
+  }
+}
+
+// After a signal, this node's tasks have the monitors that they had, apart from those that have
+// lost a task, and the one that the signal says is down.
+pub spec fn Node.kept_own_monitors(
+  self,
+  before: Node<R>,
+  to: TaskId,
+  from: TaskId,
+  body: Body<R>,
+) -> Bool {
+  every m: Monitor {
+    if @is_running(m.watcher) {
+      is_down = body is :down(number, _) and m == Monitor { watcher: to, target: from, number }
+      @is_pending(m) == (before.is_pending(m) and @is_reachable(m.target) and not is_down)
+    }
+  }
+}
+
+// Whether these are the tasks that have just become unreachable, with nothing cleared up yet.
+spec fn Node.has_just_lost(self, ended: [TaskId]) -> Bool {
+  @is_tidy_except(ended) and every task in ended { not @is_reachable(task) }
+}
