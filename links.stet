@@ -5,7 +5,7 @@
 
 pub module
 
-part core/ending, core/remote, core/rules
+part core/ending, core/remote, core/rules, proofs/ending
 
 import ./core/effects { down_notice }
 import ./core/ids
@@ -113,7 +113,31 @@ pub fn Node.exit(edit self, task: TaskId, reason: Reason<R>) -> Effects<R> fails
     not @is_running(task) and @fired_once(old self, result.notices)
   }
 
-  claim if succeeds and (old self).is_valid() { @kept_live_monitors(old self) }
+  claim if succeeds and (old self).is_valid() {
+    @kept_live_monitors(old self)
+      and @kept_live_links(old self)
+      and @warned_once(old self, result.notices)
+  }
+
+  claim if succeeds {
+    @stopped_once(old self, result.stops, task) and leads_back(result.stops, [task])
+  }
+
+  claim if succeeds and (old self).is_valid() and reason is not :normal {
+    @left_no_orphans(old self)
+  }
+
+  claim if succeeds { @is_addressed(result, reason) }
+  claim if succeeds and (old self).is_valid() { @released_names(old self, result.released) }
+
+  // A normal exit kills nobody.
+  claim if reason is :normal {
+    every other: TaskId {
+      other == task or @is_running(other) == (old self).is_running(other)
+    }
+  }
+
+  claim if (old self).is_valid() and (old self).is_running(task) { succeeds }
 
   if not @has_spawned(task) { fail :not_spawned_here(task) }
   if @running.swap_remove(task) is none { return Effects {} }

@@ -3,63 +3,31 @@
 part of links
 
 // Spreads the exits of tasks that are no longer running, or no longer connected, and then tells the
-// survivors. The stops are all decided first, so that no notice goes to a task that's being
-// stopped.
+// survivors. All the stops are decided first, so that no notice goes to a task that's stopped.
 fn Node.end(edit self, take ended: List<TaskId>, reason: Reason<R>) -> Effects<R> {
-  claim @id == old @id
-    and @tasks_spawned == old @tasks_spawned
-    and @monitors_made == old @monitors_made
-  claim @peers.is_like(old @peers)
-  claim every t: TaskId {
-    if @is_running(t) {
-      (old self).is_running(t) and @traps_exits(t) == (old self).traps_exits(t)
-    }
+  claim @only_lost(old self) and @peers.is_like(old @peers)
+  claim @stopped_once(old self, result.stops, none) and leads_back(result.stops, old ended)
+  claim @fired_once(old self, result.notices) and @is_addressed(result, reason)
+  claim if reason is :normal {
+    result.stops.is_empty() and identical(@running, old @running)
   }
 
-  claim every m: Monitor {
-    if @is_pending(m) { (old self).is_pending(m) }
-  }
-
-  claim if (old self).is_tidy_except(old ended) { @is_tidy_except([]) }
-  claim @fired_once(old self, result.notices)
-  claim if (old self).has_valid_ids() and (old self).has_just_lost(old ended) {
-    @kept_live_monitors(old self)
-  }
+  spec is_ready = (old self).has_valid_ids() and (old self).has_just_lost(old ended)
+  claim if is_ready { @is_valid() }
+  claim if is_ready { @kept_live_monitors(old self) and @kept_live_links(old self) }
+  claim if is_ready { @warned_once(old self, result.notices) }
+  claim if is_ready { @released_names(old self, result.released) }
+  claim if is_ready and reason is not :normal { @left_no_orphans(old self) }
 
   var out = Effects<R> {}
   if reason is not :normal { out.stops = @spread(edit ended, reason) }
+
   spec before = self
+  spec stops = out.stops
   for at, task in ended {
-    invariant identical(self, Node {
-      ..before,
-      links: @links,
-      monitors: @monitors,
-      names: @names,
-      peers: @peers,
-    })
-
-    invariant @peers.is_like(before.peers)
-    invariant @fired_once(before, out.notices)
-    invariant every a: TaskId, b: TaskId {
-      @is_linked(a, b)
-        == (before.is_linked(a, b) and not ended[..at].has(a) and not ended[..at].has(b))
-    }
-
-    invariant every m: Monitor {
-      @is_pending(m)
-        == (before.is_pending(m)
-          and not ended[..at].has(m.watcher)
-          and not ended[..at].has(m.target))
-    }
-
-    invariant every name: Text {
-      @find(name)
-        == if before.find(name) is some(t) and ended[..at].has(t) {
-          none
-        } else {
-          before.find(name)
-        }
-    }
+    invariant @has_cleared(before, ended[..at], out.released) and identical(out.stops, stops)
+    invariant @fired_once(before, out.notices) and @is_addressed(out, reason)
+    invariant if ended.all(each => not @is_running(each)) { @warned_once(before, out.notices) }
 
     @break_links(task, reason, edit out)
     @settle_monitors(task, reason, edit out)
@@ -71,52 +39,45 @@ fn Node.end(edit self, take ended: List<TaskId>, reason: Reason<R>) -> Effects<R
 
 // Stops each task that's linked to an ended one and doesn't trap exits, and adds it to `ended`.
 fn Node.spread(edit self, edit ended: List<TaskId>, reason: Reason<R>) -> List<Stop<R>> {
-  claim identical(self, Node { ..old self, running: @running })
-  claim every t: TaskId {
-    if @is_running(t) {
-      (old self).is_running(t) and @traps_exits(t) == (old self).traps_exits(t)
-    }
-  }
-
-  claim every t: TaskId {
-    ended.has(t) == ((old ended).has(t) or ((old self).is_running(t) and not @is_running(t)))
-  }
+  claim @has_spread(old self, old ended, ended, result, reason)
+  claim every cause in ended { @is_shielded_from(cause) }
+  claim terminates
 
   var stops = List<Stop<R>>(), next = 0
   while next < ended.size {
+    decreases @running.size + ended.size - next
+    invariant @has_spread(old self, old ended, ended, stops, reason)
+    invariant every done in ended[..next] { @is_shielded_from(done) }
+
     cause = ended[next]
-    next += 1
-    for task in @links.partners_of(cause) {
+    partners = @links.partners_of(cause)
+    spec total = @running.size + ended.size
+    for at, task in partners {
+      invariant @has_spread(old self, old ended, ended, stops, reason)
+      invariant @running.size + ended.size == total and next < ended.size and ended[next] == cause
+      invariant every done in ended[..next] { @is_shielded_from(done) }
+      invariant every done in partners[..at] { not @is_running(done) or @traps_exits(done) }
+
       if @is_running(task) and not @traps_exits(task) {
         @running.swap_remove(task)
         ended.push(task)
         stops.push(Stop { task, cause, reason })
       }
     }
+
+    next += 1
   }
 
   stops
 }
 
+// Removes an ended task's links, and tells each partner that traps exits or is on another node.
 fn Node.break_links(edit self, ended: TaskId, reason: Reason<R>, edit out: Effects<R>) {
-  claim identical(self, Node { ..old self, links: @links, peers: @peers })
-  claim @peers.is_like(old @peers)
-  claim every a: TaskId, b: TaskId {
-    @is_linked(a, b) == ((old self).is_linked(a, b) and a != ended and b != ended)
-  }
-
-  claim every m: Monitor { firings(out.notices, m) == firings(old out.notices, m) }
+  claim @has_broken(old self, ended, (old @links).partners_of(ended), old out, out, reason)
 
   partners = @links.partners_of(ended)
   for at, partner in partners {
-    invariant every m: Monitor { firings(out.notices, m) == firings(old out.notices, m) }
-    invariant @peers.is_like(old @peers)
-    invariant every a: TaskId, b: TaskId {
-      @is_linked(a, b)
-        == ((old self).is_linked(a, b)
-          and not (a == ended and partners[..at].has(b))
-          and not (b == ended and partners[..at].has(a)))
-    }
+    invariant @has_broken(old self, ended, partners[..at], old out, out, reason)
 
     @links.remove(ended, partner)
     if @traps_exits(partner) {
@@ -129,34 +90,11 @@ fn Node.break_links(edit self, ended: TaskId, reason: Reason<R>, edit out: Effec
 
 // Fires the monitors that watch an ended task, and removes the ones that it made.
 fn Node.settle_monitors(edit self, ended: TaskId, reason: Reason<R>, edit out: Effects<R>) {
-  claim identical(self, Node { ..old self, monitors: @monitors, peers: @peers })
-  claim @peers.is_like(old @peers)
-  claim every m: Monitor {
-    @is_pending(m) == ((old self).is_pending(m) and not m.involves(ended))
-  }
-
-  claim every m: Monitor {
-    firings(out.notices, m)
-      == firings(old out.notices, m)
-        + if (old self).is_pending(m) and m.involves(ended) and @is_running(m.watcher) {
-          1
-        } else {
-          0
-        }
-  }
+  claim @has_settled(old self, (old @monitors).involving(ended), old out, out, reason)
 
   monitors = @monitors.involving(ended)
   for at, monitor in monitors {
-    invariant every m: Monitor {
-      firings(out.notices, m)
-        == firings(old out.notices, m)
-          + if monitors[..at].has(m) and @is_running(m.watcher) { 1 } else { 0 }
-    }
-
-    invariant @peers.is_like(old @peers)
-    invariant every m: Monitor {
-      @is_pending(m) == ((old self).is_pending(m) and not monitors[..at].has(m))
-    }
+    invariant @has_settled(old self, monitors[..at], old out, out, reason)
 
     @monitors.remove(monitor)
     if @is_running(monitor.watcher) {
@@ -170,16 +108,11 @@ fn Node.settle_monitors(edit self, ended: TaskId, reason: Reason<R>, edit out: E
 }
 
 fn Node.release_names(edit self, ended: TaskId, edit released: List<Released>) {
-  claim identical(self, Node { ..old self, names: @names })
-  claim every name: Text {
-    @find(name) == if (old self).find(name) == ended { none } else { (old self).find(name) }
-  }
+  claim @has_released(old self, ended, (old @names).names_of(ended), old released, released)
 
   names = @names.names_of(ended)
   for at, name in names {
-    invariant every n: Text {
-      @find(n) == if names[..at].has(n) { none } else { (old self).find(n) }
-    }
+    invariant @has_released(old self, ended, names[..at], old released, released)
 
     _ = @names.remove(name)
     released.push(Released { name, task: ended })

@@ -33,6 +33,9 @@ pub fn LinkTable.remove(edit self, a: TaskId, b: TaskId) {
 
 pub fn LinkTable.partners_of(self, task: TaskId) -> List<TaskId> {
   claim every other: TaskId { result.has(other) == @has(task, other) }
+  claim every i in 0..result.size {
+    every j in 0..i { result[i] != result[j] }
+  }
 
   @partners.values_of(task)
 }

@@ -35,7 +35,14 @@ pub fn Node.connect(edit self, peer: NodeId, connection: Int) -> Effects<R> fail
 // each of the peer's tasks had ended with `no_connection`. A later connection is left alone.
 pub fn Node.disconnect(edit self, peer: NodeId, connection: Int) -> Effects<R> {
   claim @fired_once(old self, result.notices)
-  claim if (old self).is_valid() { @kept_live_monitors(old self) }
+  claim @stopped_once(old self, result.stops, none) and @is_addressed(result, :no_connection)
+  claim if (old self).is_valid() { @released_names(old self, result.released) }
+  claim if (old self).is_valid() { @left_no_orphans(old self) }
+  claim if (old self).is_valid() {
+    @kept_live_monitors(old self)
+      and @kept_live_links(old self)
+      and @warned_once(old self, result.notices)
+  }
 
   if not @peers.close(peer, connection) { return Effects {} }
 

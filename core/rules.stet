@@ -77,7 +77,73 @@ pub spec fn Node.kept_own_monitors(
   }
 }
 
-// Whether these are the tasks that have just become unreachable, with nothing cleared up yet.
-spec fn Node.has_just_lost(self, ended: [TaskId]) -> Bool {
-  @is_tidy_except(ended) and every task in ended { not @is_reachable(task) }
+// Counts the stops for a task.
+pub spec fn stops_of<R: Copy + Owned>(stops: [Stop<R>], task: TaskId) -> Int {
+  stops.count(stop => stop.task == task)
+}
+
+// Counts the notices that tell one task of a linked task's exit.
+pub spec fn warnings<R: Copy + Owned>(notices: [Notice<R>], to: TaskId, about: TaskId) -> Int {
+  notices.count(notice => notice.kind is :exit and notice.to == to and notice.about == about)
+}
+
+// The tasks that are no longer running are listed once each, apart from one that reported its own
+// exit. None of them trapped exits, and each was linked to its cause.
+pub spec fn Node.stopped_once(self, before: Node<R>, stops: [Stop<R>], reported: TaskId?) -> Bool {
+  (every t: TaskId {
+    stops_of(stops, t)
+      == if before.is_running(t) and not @is_running(t) and reported != t { 1 } else { 0 }
+  })
+    and every stop in stops {
+      before.is_linked(stop.cause, stop.task) and not before.traps_exits(stop.task)
+    }
+}
+
+// Each stop's cause is one of the tasks that ended first, or else an earlier stop's task.
+pub spec fn leads_back<R: Copy + Owned>(stops: [Stop<R>], origins: [TaskId]) -> Bool {
+  every at, stop in stops {
+    origins.has(stop.cause) or stops[..at].any(earlier => earlier.task == stop.cause)
+  }
+}
+
+// A task that lost a link is either stopped or traps exits.
+pub spec fn Node.left_no_orphans(self, before: Node<R>) -> Bool {
+  every a: TaskId, b: TaskId {
+    if before.is_linked(a, b) and not @is_linked(a, b) and @is_running(a) { @traps_exits(a) }
+  }
+}
+
+// A task that traps exits is told once of each link that it lost. No other task is told of an exit.
+pub spec fn Node.warned_once(self, before: Node<R>, notices: [Notice<R>]) -> Bool {
+  every a: TaskId, b: TaskId {
+    warnings(notices, a, b)
+      == if before.is_linked(a, b) and not @is_linked(a, b) and @traps_exits(a) { 1 } else { 0 }
+  }
+}
+
+// The links that are left are exactly those that haven't lost either of their tasks.
+pub spec fn Node.kept_live_links(self, before: Node<R>) -> Bool {
+  every a: TaskId, b: TaskId {
+    @is_linked(a, b) == (before.is_linked(a, b) and @is_reachable(a) and @is_reachable(b))
+  }
+}
+
+// The names of the tasks that ended are free, and are the ones listed. The others are as they were.
+pub spec fn Node.released_names(self, before: Node<R>, released: [Released]) -> Bool {
+  (every name: Text, t: TaskId {
+    (@find(name) == t) == (before.find(name) == t and @is_running(t))
+  })
+    and every r: Released {
+      released.has(r) == (before.find(r.name) == r.task and not @is_running(r.task))
+    }
+}
+
+// Each stop and notice gives this reason. A notice goes to a running task, and a monitor's goes to
+// its watcher.
+pub spec fn Node.is_addressed(self, out: Effects<R>, reason: Reason<R>) -> Bool {
+  (every stop in out.stops { identical(stop.reason, reason) }) and every notice in out.notices {
+    identical(notice.reason, reason)
+      and @is_running(notice.to)
+      and if notice.kind is :down(m) { notice.to == m.watcher and notice.about == m.target }
+  }
 }
