@@ -9,7 +9,7 @@ part core/ending, core/remote, core/rules, proofs/ending
 
 import ./core/effects { down_notice }
 import ./core/ids
-import ./core/link_table { LinkTable }
+import ./core/link_table { LinkTable, is_pair }
 import ./core/monitor_table { MonitorTable }
 import ./core/peers { Peers }
 import ./core/registry { Registry }
@@ -75,8 +75,32 @@ pub type Node<R: Copy + Owned> {
   claim every pub method {
     if (old self).is_valid() { @is_valid() }
   }
+  // A refused call changes nothing.
+  claim every pub method {
+    if fails { identical(self, old self) }
+  }
+  // A monitor's number isn't used again.
+  claim every pub method { @monitors_made >= old @monitors_made }
+  // Only these calls can make or fire a monitor, stop a task or make a link. Each has its own
+  // claims.
   claim every pub method except [exit, monitor, demonitor, connect, disconnect, receive] {
     identical(@monitors, old @monitors)
+  }
+  claim every pub method except [exit, connect, disconnect, receive] {
+    every task: TaskId {
+      if (old self).is_running(task) { @is_running(task) }
+    }
+  }
+  claim every pub method except [link, receive] {
+    every a: TaskId, b: TaskId {
+      if @is_linked(a, b) { (old self).is_linked(a, b) }
+    }
+  }
+  // A lost connection stays lost.
+  claim every pub method {
+    every peer: NodeId, connection: Int {
+      if (old self).has_lost(peer, connection) { @has_lost(peer, connection) }
+    }
   }
 
 pub fn Node.new(id: NodeId) -> Node<R> {
@@ -109,26 +133,17 @@ pub fn Node.set_traps_exits(edit self, task: TaskId, traps_exits: Bool) fails Re
 // Reports that a task has ended. The task itself isn't among the result's stops. A task can end by
 // itself just as a link stops it, so a second report does nothing.
 pub fn Node.exit(edit self, task: TaskId, reason: Reason<R>) -> Effects<R> fails Refusal {
-  claim if succeeds {
-    not @is_running(task) and @fired_once(old self, result.notices)
-  }
+  spec was_valid = (old self).is_valid()
 
-  claim if succeeds and (old self).is_valid() {
-    @kept_live_monitors(old self)
-      and @kept_live_links(old self)
-      and @warned_once(old self, result.notices)
-  }
-
-  claim if succeeds {
-    @stopped_once(old self, result.stops, task) and leads_back(result.stops, [task])
-  }
-
-  claim if succeeds and (old self).is_valid() and reason is not :normal {
-    @left_no_orphans(old self)
-  }
-
-  claim if succeeds { @is_addressed(result, reason) }
-  claim if succeeds and (old self).is_valid() { @released_names(old self, result.released) }
+  claim if was_valid and (old self).is_running(task) { succeeds }
+  claim if succeeds { not @is_running(task) and @is_addressed(result, reason) }
+  claim if succeeds { @stopped_once(old self, result.stops, task) }
+  claim if succeeds { leads_back(result.stops, [task]) }
+  claim if succeeds { @fired_once(old self, result.notices) }
+  claim if succeeds and was_valid { @kept_live_monitors(old self) and @kept_live_links(old self) }
+  claim if succeeds and was_valid { @warned_once(old self, result.notices) }
+  claim if succeeds and was_valid { @released_names(old self, result.released) }
+  claim if succeeds and was_valid and reason is not :normal { @left_no_orphans(old self) }
 
   // A normal exit kills nobody.
   claim if reason is :normal {
@@ -136,8 +151,6 @@ pub fn Node.exit(edit self, task: TaskId, reason: Reason<R>) -> Effects<R> fails
       other == task or @is_running(other) == (old self).is_running(other)
     }
   }
-
-  claim if (old self).is_valid() and (old self).is_running(task) { succeeds }
 
   if not @has_spawned(task) { fail :not_spawned_here(task) }
   if @running.swap_remove(task) is none { return Effects {} }
@@ -150,6 +163,15 @@ pub fn Node.is_linked(self, a: TaskId, b: TaskId) -> Bool { @links.has(a, b) }
 // Links two tasks, both ways. Two tasks have one link at most, and a task has none to itself. If
 // `other` is gone or has no connection, `task` gets a `link_failed` notice, now or later.
 pub fn Node.link(edit self, task: TaskId, other: TaskId) -> Effects<R> fails Refusal {
+  claim fails == not (old self).is_running(task)
+  claim if succeeds { result.notices.all(notice => notice.kind is :link_failed) }
+  claim if succeeds and (old self).is_valid() {
+    every a: TaskId, b: TaskId {
+      is_new = is_pair(a, b, task, other) and task != other and @is_reachable(other)
+      @is_linked(a, b) == ((old self).is_linked(a, b) or is_new)
+    }
+  }
+
   @check_running(task)
 
   var out = Effects<R> {}
@@ -167,6 +189,15 @@ pub fn Node.link(edit self, task: TaskId, other: TaskId) -> Effects<R> fails Ref
 // Removes the link between two tasks, if there is one. This fails if a link has already stopped the
 // task, so that it's never told that it's safe when it isn't.
 pub fn Node.unlink(edit self, task: TaskId, other: TaskId) -> Effects<R> fails Refusal {
+  claim fails == not (old self).is_running(task)
+  claim if succeeds { result.notices.is_empty() }
+  claim if succeeds { @is_unlinking(task, other) == @is_connected(other.node) }
+  claim if succeeds {
+    every a: TaskId, b: TaskId {
+      @is_linked(a, b) == ((old self).is_linked(a, b) and not is_pair(a, b, task, other))
+    }
+  }
+
   @check_running(task)
   @links.remove(task, other)
 
@@ -194,7 +225,7 @@ pub fn Node.monitor(edit self, watcher: TaskId, target: TaskId) -> (Monitor, Eff
 
   // It's a new monitor, which waits exactly if its target may be running.
   claim if succeeds and (old self).is_valid() {
-    result.0.number > old @monitors_made
+    old @monitors_made < result.0.number <= @monitors_made
       and not (old self).is_pending(result.0)
       and @is_pending(result.0) == @is_reachable(target)
   }
@@ -244,6 +275,11 @@ pub fn Node.find(self, name: Str) -> TaskId? { @names.owner(name) }
 
 // Gives a task a name, until it ends. A task can have several.
 pub fn Node.register(edit self, task: TaskId, name: Str) fails Refusal {
+  claim succeeds == ((old self).is_running(task) and ((old self).find(name) else task) == task)
+  claim every n: Text {
+    @find(n) == if succeeds and n == name { some(task) } else { (old self).find(n) }
+  }
+
   @check_running(task)
   match @find(name) {
     none => @names.add(name, task)

@@ -8,9 +8,7 @@ fn Node.end(edit self, take ended: List<TaskId>, reason: Reason<R>) -> Effects<R
   claim @only_lost(old self) and @peers.is_like(old @peers)
   claim @stopped_once(old self, result.stops, none) and leads_back(result.stops, old ended)
   claim @fired_once(old self, result.notices) and @is_addressed(result, reason)
-  claim if reason is :normal {
-    result.stops.is_empty() and identical(@running, old @running)
-  }
+  claim if reason is :normal { @stopped_nobody(old self, result.stops) }
 
   spec is_ready = (old self).has_valid_ids() and (old self).has_just_lost(old ended)
   claim if is_ready { @is_valid() }

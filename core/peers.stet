@@ -28,14 +28,6 @@ pub type Arrival =
   // An earlier signal hasn't arrived, or its connection hasn't been reported yet.
   | early
 
-// Whether two values differ only in how many signals they've counted.
-pub spec fn Peers.is_like(self, other: Peers) -> Bool {
-  (every peer: NodeId {
-    @is_connected(peer) == other.is_connected(peer)
-      and @last_connection(peer) == other.last_connection(peer)
-  }) and every a: TaskId, b: TaskId { @pending_unlink(a, b) == other.pending_unlink(a, b) }
-}
-
 pub fn Peers.new() -> Peers { Peers {} }
 
 pub fn Peers.is_connected(self, peer: NodeId) -> Bool { @connections.has(peer) }
@@ -119,4 +111,17 @@ pub fn Peers.finish_unlink(edit self, local: TaskId, remote: TaskId, number: Int
   if open.unlinks.get((local, remote))?.number == number {
     open.unlinks.swap_remove((local, remote))
   }
+}
+
+pub spec fn Peers.has_same_connections(self, other: Peers) -> Bool {
+  every peer: NodeId {
+    @is_connected(peer) == other.is_connected(peer)
+      and @last_connection(peer) == other.last_connection(peer)
+  }
+}
+
+// Whether two values differ only in how many signals they've counted.
+pub spec fn Peers.is_like(self, other: Peers) -> Bool {
+  @has_same_connections(other)
+    and every a: TaskId, b: TaskId { @pending_unlink(a, b) == other.pending_unlink(a, b) }
 }

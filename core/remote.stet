@@ -10,15 +10,15 @@ pub fn Node.last_connection(self, peer: NodeId) -> Int { @peers.last_connection(
 // Reports a new connection. Both nodes have to give it the same number, which has to be above the
 // `last_connection` of each. If an earlier connection to the peer is still open, that one is lost.
 pub fn Node.connect(edit self, peer: NodeId, connection: Int) -> Effects<R> fails Refusal {
+  claim fails == (peer == @id or connection <= (old self).last_connection(peer))
+  claim if succeeds { @is_connected(peer) and @last_connection(peer) == connection }
+  claim if succeeds { @stopped_once(old self, result.stops, none) }
   claim if succeeds { @fired_once(old self, result.notices) }
   claim if succeeds and (old self).is_valid() {
     every m: Monitor {
       crosses = m.watcher.node == peer or m.target.node == peer
-      @is_pending(m)
-        == ((old self).is_pending(m)
-          and not crosses
-          and @is_reachable(m.watcher)
-          and @is_reachable(m.target))
+      is_live = @is_reachable(m.watcher) and @is_reachable(m.target)
+      @is_pending(m) == ((old self).is_pending(m) and is_live and not crosses)
     }
   }
 
@@ -34,15 +34,13 @@ pub fn Node.connect(edit self, peer: NodeId, connection: Int) -> Effects<R> fail
 // Reports that a connection was lost, and with it any earlier one. To this node's tasks, it's as if
 // each of the peer's tasks had ended with `no_connection`. A later connection is left alone.
 pub fn Node.disconnect(edit self, peer: NodeId, connection: Int) -> Effects<R> {
-  claim @fired_once(old self, result.notices)
-  claim @stopped_once(old self, result.stops, none) and @is_addressed(result, :no_connection)
-  claim if (old self).is_valid() { @released_names(old self, result.released) }
+  claim @has_lost(peer, connection)
+  claim @stopped_once(old self, result.stops, none) and @fired_once(old self, result.notices)
+  claim @is_addressed(result, :no_connection)
+  claim if (old self).is_valid() { @kept_live_monitors(old self) and @kept_live_links(old self) }
   claim if (old self).is_valid() { @left_no_orphans(old self) }
-  claim if (old self).is_valid() {
-    @kept_live_monitors(old self)
-      and @kept_live_links(old self)
-      and @warned_once(old self, result.notices)
-  }
+  claim if (old self).is_valid() { @warned_once(old self, result.notices) }
+  claim if (old self).is_valid() { @released_names(old self, result.released) }
 
   if not @peers.close(peer, connection) { return Effects {} }
 
@@ -52,10 +50,23 @@ pub fn Node.disconnect(edit self, peer: NodeId, connection: Int) -> Effects<R> {
 
 // Reports a signal from another node. A repeat does nothing, nor does one from a lost connection.
 pub fn Node.receive(edit self, signal: Signal<R>) -> Effects<R> fails Refusal {
-  claim if succeeds and (old self).is_valid() { @fired_once(old self, result.notices) }
-  claim if (old self).is_valid() and (old @peers).arrival(signal) is :next and succeeds {
+  spec arrival = (old @peers).arrival(signal)
+  spec is_late = arrival is :late or (old self).has_lost(signal.from.node, signal.connection)
+  spec is_handled = (old self).is_valid() and arrival is :next
+
+  claim fails == (signal.to.node != @id or arrival is :early)
+  claim if succeeds and is_late { identical(self, old self) and result.is_empty() }
+  claim if succeeds and is_handled { @stopped_once(old self, result.stops, none) }
+  claim if succeeds and is_handled { @fired_once(old self, result.notices) }
+  claim if succeeds and is_handled {
     @kept_own_monitors(old self, signal.to, signal.from, signal.body)
   }
+
+  claim if succeeds {
+    @ignored_old_link(old self, signal.to, signal.from, signal.body, result)
+  }
+
+  claim if succeeds and not is_fatal(signal.body) { @stopped_nobody(old self, result.stops) }
 
   if signal.to.node != @id { fail :wrong_node(signal.to.node) }
 
@@ -71,11 +82,13 @@ pub fn Node.receive(edit self, signal: Signal<R>) -> Effects<R> fails Refusal {
 
 fn Node.handle(edit self, local: TaskId, remote: TaskId, body: Body<R>) -> Effects<R> {
   proved require local.node == @id and @is_connected(remote.node)
-  claim if (old self).is_valid() {
-    @fired_once(old self, result.notices) and @kept_own_monitors(old self, local, remote, body)
-  }
-
   claim if (old self).is_valid() { @is_valid() }
+  claim if (old self).is_valid() { @stopped_once(old self, result.stops, none) }
+  claim if (old self).is_valid() { @fired_once(old self, result.notices) }
+  claim if (old self).is_valid() { @kept_own_monitors(old self, local, remote, body) }
+  claim @ignored_old_link(old self, local, remote, body, result)
+  claim if not is_fatal(body) { @stopped_nobody(old self, result.stops) }
+  claim @peers.has_same_connections(old @peers) and @monitors_made == old @monitors_made
 
   var out = Effects<R> {}
   match body {
@@ -125,11 +138,13 @@ fn Node.handle_link(edit self, local: TaskId, remote: TaskId, edit signals: List
 
 // The remote task's other links are left alone, since each of them gets a signal of its own.
 fn Node.handle_exit(edit self, local: TaskId, remote: TaskId, reason: Reason<R>) -> Effects<R> {
-  proved require local.node == @id
+  proved require local.node == @id and @is_linked(local, remote)
   claim if (old self).is_valid() { @is_valid() }
-  claim if (old self).is_valid() {
-    @fired_once(old self, result.notices) and @kept_live_monitors(old self)
-  }
+  claim if (old self).is_valid() { @stopped_once(old self, result.stops, none) }
+  claim if (old self).is_valid() { @fired_once(old self, result.notices) }
+  claim if (old self).is_valid() { @kept_live_monitors(old self) }
+  claim if reason is :normal { @stopped_nobody(old self, result.stops) }
+  claim @peers.is_like(old @peers) and @monitors_made == old @monitors_made
 
   @links.remove(local, remote)
   if @traps_exits(local) {
@@ -145,8 +160,7 @@ fn Node.handle_exit(edit self, local: TaskId, remote: TaskId, reason: Reason<R>)
 }
 
 // Whether news of a remote task's end is about a link that still exists. While an unlink is
-// pending, it's about the link that was removed. Any newer link then gets a `link_failed` of its
-// own.
+// pending, it's about the removed link, and any newer one will get its own `link_failed`.
 fn Node.is_settled_link(self, local: TaskId, remote: TaskId) -> Bool {
   @is_linked(local, remote) and @peers.pending_unlink(local, remote) is none
 }

@@ -147,3 +147,40 @@ pub spec fn Node.is_addressed(self, out: Effects<R>, reason: Reason<R>) -> Bool 
       and if notice.kind is :down(m) { notice.to == m.watcher and notice.about == m.target }
   }
 }
+
+// Whether a task has unlinked from a remote one, and has neither been answered nor linked again.
+pub spec fn Node.is_unlinking(self, task: TaskId, other: TaskId) -> Bool {
+  @peers.pending_unlink(task, other) is some(unlink) and not unlink.has_relinked
+}
+
+// Whether a connection was reported lost, or a later one has replaced it.
+pub spec fn Node.has_lost(self, peer: NodeId, connection: Int) -> Bool {
+  connection < @last_connection(peer)
+    or (connection == @last_connection(peer) and not @is_connected(peer))
+}
+
+// Whether a signal is an abnormal exit.
+pub spec fn is_fatal<R: Copy + Owned>(body: Body<R>) -> Bool {
+  body is :exit(reason) and reason is not :normal
+}
+
+pub spec fn Node.stopped_nobody(self, before: Node<R>, stops: [Stop<R>]) -> Bool {
+  stops.is_empty() and identical(@running, before.running)
+}
+
+// A signal about a link that's gone stops nobody and tells nobody. While the unlink is pending, it
+// doesn't bring the link back either.
+pub spec fn Node.ignored_old_link(
+  self,
+  before: Node<R>,
+  to: TaskId,
+  from: TaskId,
+  body: Body<R>,
+  out: Effects<R>,
+) -> Bool {
+  if body is :link | :link_failed | :exit(_) and not before.is_linked(to, from) {
+    out.stops.is_empty()
+      and out.notices.is_empty()
+      and if before.is_unlinking(to, from) { identical(@links, before.links) }
+  }
+}
