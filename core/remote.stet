@@ -154,6 +154,10 @@ fn Node.handle_exit(edit self, local: TaskId, remote: TaskId, reason: Reason<R>)
   if reason is :normal { return Effects {} }
 
   @running.swap_remove(local)
+
+  // The proof passes without this step, but only after a long search.
+  prove if (old self).is_valid() { @has_valid_ids() and @has_just_lost([local]) }
+
   var out = @end([local], reason)
   out.stops.insert(0, Stop { task: local, cause: remote, reason })
   out
