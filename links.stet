@@ -164,6 +164,7 @@ pub fn Node.is_linked(self, a: TaskId, b: TaskId) -> Bool { @links.has(a, b) }
 // `other` is gone or has no connection, `task` gets a `link_failed` notice, now or later.
 pub fn Node.link(edit self, task: TaskId, other: TaskId) -> Effects<R> fails Refusal {
   claim fails == not (old self).is_running(task)
+  claim if succeeds { result.stops.is_empty() }
   claim if succeeds { result.notices.all(notice => notice.kind is :link_failed) }
   claim if succeeds and (old self).is_valid() {
     every a: TaskId, b: TaskId {
@@ -190,7 +191,7 @@ pub fn Node.link(edit self, task: TaskId, other: TaskId) -> Effects<R> fails Ref
 // task, so that it's never told that it's safe when it isn't.
 pub fn Node.unlink(edit self, task: TaskId, other: TaskId) -> Effects<R> fails Refusal {
   claim fails == not (old self).is_running(task)
-  claim if succeeds { result.notices.is_empty() }
+  claim if succeeds { result.stops.is_empty() and result.notices.is_empty() }
   claim if succeeds { @is_unlinking(task, other) == @is_connected(other.node) }
   claim if succeeds {
     every a: TaskId, b: TaskId {
@@ -215,6 +216,7 @@ pub fn Node.is_pending(self, monitor: Monitor) -> Bool { @monitors.has(monitor) 
 pub fn Node.monitor(edit self, watcher: TaskId, target: TaskId) -> (Monitor, Effects<R>)
     fails Refusal {
   claim fails == not (old self).is_running(watcher)
+  claim if succeeds { result.1.stops.is_empty() }
   claim if succeeds and (old self).is_valid() {
     (made, out) = result
     made.watcher == watcher
@@ -252,7 +254,7 @@ pub fn Node.monitor(edit self, watcher: TaskId, target: TaskId) -> (Monitor, Eff
 // Removes a monitor for its watcher. If it has already fired or been removed, this does nothing.
 pub fn Node.demonitor(edit self, monitor: Monitor) -> Effects<R> fails Refusal {
   claim fails == not (old self).is_running(monitor.watcher)
-  claim if succeeds { result.notices.is_empty() }
+  claim if succeeds { result.stops.is_empty() and result.notices.is_empty() }
   claim if succeeds {
     every m: Monitor {
       @is_pending(m) == ((old self).is_pending(m) and m != monitor)
