@@ -17,3 +17,23 @@
    exits, and tells those that do. No other task is stopped, and none is stopped twice.
 5. A name belongs to one running task at most, and is released when that task ends.
 6. A signal from a connection that was lost changes nothing.
+
+## Other rules
+- A task that a link stops ends with the same reason as the task that caused it.
+- Two tasks have one link at most, so one `unlink` by either removes it. Linking a task to itself does
+  nothing.
+- `unlink` also cancels a link that the other task has asked for, but that hasn't arrived. If one
+  task links while the other unlinks, either may win, and both nodes end up agreeing.
+- If a task unlinks and links again, an exit that was sent for the old link is ignored, and the new
+  link fails with `no_task`.
+- A lost connection is abnormal even if a normal exit was in flight on it, since the node can't know.
+- A monitor is removed when its watcher ends. A task that a call stops gets no notice from that call.
+- A task with a link and a monitor to the same task hears of the link first. Several monitors of one
+  task fire in an order that's repeatable, but isn't promised.
+- Once a task has ended or been stopped, every call on its behalf is refused with `not_running`, apart
+  from `exit`. So a task is never told that an unlink worked when that link has already stopped it.
+- `exit` is refused for a task that this node never spawned. It accepts any reason, so that a runtime
+  can pass on the `no_task` or `no_connection` of a notice.
+- A task can have several names, and any text is a name. Registering its own name again does nothing.
+- Connection numbers start at 1. A new connection to a peer counts as the loss of the one that's open,
+  and a report that an earlier one was lost does nothing.

@@ -112,3 +112,13 @@ test "a reason can be a type of the user's own" {
   crash = Crash { code: 7, trace: ["read", "main"] }
   expect node.exit(a, :failed(crash)).stops[0].reason == :failed(crash)
 }
+
+unique type Evidence { code: Int }
+
+test "a reason that can't be copied can be shared" {
+  var node = Node<Frozen<Evidence>>.new(NodeId(1))
+  a = node.spawn()
+  _ = node.link(a, node.spawn())
+  effects = node.exit(a, :failed(Frozen.of(Evidence { code: 7 })))
+  expect effects.stops[0].reason is :failed(evidence) and evidence.code == 7
+}
