@@ -9,6 +9,7 @@ pub data Cluster {
   nodes: List<Node<Text>>,
   // A queue for each sender and receiver.
   wires: Map<(NodeId, NodeId), Deque<Signal<Text>>> = Map(),
+  delivered: List<Signal<Text>> = [],
   // All that the nodes have asked for, apart from signals, since `take_effects` was last called.
   effects: Effects<Text> = Effects {},
 }
@@ -52,6 +53,7 @@ pub fn Cluster.deliver_one(edit self, from: NodeId, to: NodeId) {
   edit wire = @wires.get((from, to)) else return
   signal = wire.pop_front() else return
   @apply(@node(to).receive(signal))
+  @delivered.push(signal)
 }
 
 // Returns a sender and a receiver that have a signal in flight.

@@ -1,14 +1,20 @@
-// Tasks act while signals are in flight, and connections fail at one end or both. There's no single
-// right outcome then, so a Referee watches for anything that the rules forbid.
+// Tasks act while signals are in flight, signals are repeated or come early, and connections fail
+// at one end or both. There's no single right outcome then, so a Referee watches for anything that
+// the rules forbid.
 
 import random
-import ../links { Monitor, NodeId, Notice, Reason, Stop, TaskId }
+import ../links { Monitor, NodeId, Notice, Reason, Released, Stop, TaskId }
 import ./cluster { Cluster, node_count }
+
+const names: List<Text> = ["db", "log"]
 
 data Referee {
   cluster: Cluster = Cluster.new(),
   spawned: List<TaskId> = [],
   ended: Map<TaskId, Reason<Text>> = Map(),
+  trapping: Set<TaskId> = Set(),
+  owners: Map<(NodeId, Text), TaskId> = Map(),
+  monitors: List<Monitor> = [],
   // The monitors that have neither fired nor been removed.
   pending: Set<Monitor> = Set(),
   // A task, and another that it may hear of, since one of them has linked after its last unlink.
@@ -31,7 +37,7 @@ fn Referee.check_reason(self, about: TaskId, reason: Reason<Text>) {
 fn Referee.check_stop(edit self, stop: Stop<Text>) {
   expect stop.reason is :failed(_) | :no_connection
   expect @exposed.has((stop.task, stop.cause))
-  expect not @ended.has(stop.task)
+  expect not @ended.has(stop.task) and not @trapping.has(stop.task)
   @check_reason(stop.cause, stop.reason)
   @ended[stop.task] = stop.reason
 }
@@ -43,7 +49,20 @@ fn Referee.check_notice(edit self, notice: Notice<Text>) {
     expect @pending.swap_remove(monitor)
   } else {
     expect @exposed.has((notice.to, notice.about))
+    if notice.kind is :exit { expect @trapping.has(notice.to) }
     @owed.swap_remove((notice.to, notice.about))
+  }
+}
+
+fn Referee.check_release(edit self, released: Released) {
+  expect @ended.has(released.task)
+  expect @owners.swap_remove((released.task.node, released.name)) == released.task
+}
+
+fn Referee.check_names(self) {
+  for _, owner in @owners { expect not @ended.has(owner) }
+  for node in @cluster.nodes {
+    for name in names { expect node.find(name) == @owners.get((node.id, name)) }
   }
 }
 
@@ -51,6 +70,36 @@ fn Referee.check_effects(edit self) {
   effects = @cluster.take_effects()
   for stop in effects.stops { @check_stop(stop) }
   for notice in effects.notices { @check_notice(notice) }
+  for released in effects.released { @check_release(released) }
+  @check_names()
+
+  // A normal exit may arrive at any moment, and a task that isn't trapping then hears nothing.
+  @owed =
+    @owed.filter(((task, other)) => @trapping.has(task) or @ended.get(other) is not some(:normal))
+}
+
+fn Referee.spawn(edit self, node: NodeId, traps_exits: Bool) {
+  task = @cluster.node(node).spawn(traps_exits)
+  @spawned.push(task)
+  if traps_exits { @trapping.add(task) }
+}
+
+fn Referee.toggle_trapping(edit self, task: TaskId) {
+  if not @trapping.swap_remove(task) { @trapping.add(task) }
+  @cluster.node(task.node).set_traps_exits(task, @trapping.has(task))
+}
+
+fn Referee.register(edit self, task: TaskId, name: Text) {
+  if @owners.get((task.node, name)) is some(owner) and owner != task {
+    expect @cluster.node(task.node).register(task, name) fails :name_taken(owner)
+  } else {
+    @cluster.node(task.node).register(task, name)
+    @owners[(task.node, name)] = task
+  }
+}
+
+fn Referee.unregister(edit self, node: NodeId, name: Text) {
+  expect @cluster.node(node).unregister(name) == @owners.swap_remove((node, name))
 }
 
 fn Referee.link(edit self, task: TaskId, other: TaskId) {
@@ -72,6 +121,7 @@ fn Referee.monitor(edit self, watcher: TaskId, target: TaskId) {
   (monitor, effects) = @cluster.node(watcher.node).monitor(watcher, target)
   @cluster.apply(effects)
   expect @pending.add(monitor)
+  @monitors.push(monitor)
 }
 
 fn Referee.demonitor_one(edit self, watcher: TaskId) {
@@ -91,17 +141,36 @@ fn Referee.disturb(edit self, a: NodeId, b: NodeId, reconnects: Bool) {
   if reconnects { @cluster.connect(a, b) } else { @cluster.disconnect(a, b) }
 }
 
+// Delivers a signal again. It's often the latest, which is the hardest to tell from the next one.
+fn Referee.repeat_one(edit self, edit rng: random.Rng) {
+  signal = rng.choice(@cluster.delivered.last_items(1 << rng.below(8))) else return
+  expect @cluster.node(signal.to.node).receive(signal).is_empty()
+}
+
+// Offers a wire's second signal before its first, and leaves both in flight.
+fn Referee.overtake(edit self, from: NodeId, to: NodeId) {
+  wire = @cluster.wires.get((from, to)) else return
+  second = wire.get(1) else return
+  if second.connection != wire[0].connection { return }
+
+  edit node = @cluster.node(to)
+  if node.is_connected(from) and node.last_connection(from) == second.connection {
+    expect node.receive(second) fails :too_early
+  } else {
+    expect node.receive(second).is_empty()
+  }
+}
+
 fn Referee.running(self) -> List<TaskId> { @spawned.filter(task => not @ended.has(task)) }
 
 fn Referee.step(edit self, edit rng: random.Rng, is_flaky: Bool) {
   node = NodeId(rng.below(node_count))
-  if @running().size < 4 {
-    @spawned.push(@cluster.node(node).spawn(traps_exits: rng.below(2) == 0))
-  }
+  if @running().size < 4 { @spawn(node, traps_exits: rng.below(2) == 0) }
 
   task = rng.choice(@running()) else panic("a task was just spawned")
   other = rng.choice(@running() + @spawned.last_items(3)) else panic("a task was just spawned")
-  match rng.below(60) {
+  name = names[rng.below(names.size)]
+  match rng.below(72) {
     0..=7 => @link(task, other)
     8..=11 => @unlink(task, other)
     12..=15 => @monitor(task, other)
@@ -109,6 +178,11 @@ fn Referee.step(edit self, edit rng: random.Rng, is_flaky: Bool) {
     17 => @exit(task, :normal)
     18 => @exit(task, :failed("crash {task}"))
     19 | 20 if is_flaky => @disturb(node, task.node, reconnects: rng.below(3) > 0)
+    21 | 22 => @toggle_trapping(task)
+    23..=25 => @register(task, name)
+    26 => @unregister(node, name)
+    27..=30 => @repeat_one(edit rng)
+    31 | 32 => @overtake(node, other.node)
     else => @cluster.deliver_one(node, other.node)
   }
 
@@ -136,17 +210,14 @@ fn Referee.settle(edit self) {
 fn Referee.check_settled(self) {
   expect @spawned.all(task => @cluster.is_running(task) != @ended.has(task))
 
-  for monitor in @pending {
-    is_live = not @ended.has(monitor.watcher)
+  for monitor in @monitors {
+    is_live = @pending.has(monitor) and not @ended.has(monitor.watcher)
     if is_live { expect not @ended.has(monitor.target) }
+    expect @cluster.node(monitor.watcher.node).is_pending(monitor) == is_live
     expect @cluster.node(monitor.target.node).is_pending(monitor) == is_live
   }
 
-  for (task, other) in @owed {
-    if not @ended.has(task) and @ended.get(other) is some(reason) {
-      expect reason is :normal and not @cluster.node(task.node).traps_exits(task)
-    }
-  }
+  for (task, other) in @owed { expect @ended.has(task) or not @ended.has(other) }
 
   for a in @running() {
     for b in @spawned {
@@ -159,7 +230,7 @@ fn Referee.check_settled(self) {
 test "the rules hold however signals and calls interleave" (seed: u64, is_flaky: Bool) {
   var referee = Referee {}, rng = random.new(seed)
   for _ in 0..4 {
-    for _ in 0..150 { referee.step(edit rng, is_flaky) }
+    for _ in 0..180 { referee.step(edit rng, is_flaky) }
     referee.settle()
     referee.check_settled()
   }
