@@ -81,7 +81,14 @@ pub type Node<R: Copy + Owned> {
   }
   // A monitor's number isn't used again.
   claim every pub method { @monitors_made >= old @monitors_made }
-  // Only these calls can make or fire a monitor, stop a task or make a link. Each has its own
+  // A task that has ended never runs again.
+  claim every pub method { @id == old @id and @tasks_spawned >= old @tasks_spawned }
+  claim every pub method except [spawn] {
+    every task: TaskId {
+      if @is_running(task) { (old self).is_running(task) }
+    }
+  }
+  // Only these calls can change a monitor, a task, a link, a name or a connection. Each has its own
   // claims.
   claim every pub method except [exit, monitor, demonitor, connect, disconnect, receive] {
     identical(@monitors, old @monitors)
@@ -91,11 +98,23 @@ pub type Node<R: Copy + Owned> {
       if (old self).is_running(task) { @is_running(task) }
     }
   }
+  claim every pub method except [spawn, set_traps_exits] {
+    every task: TaskId {
+      if @is_running(task) { @traps_exits(task) == (old self).traps_exits(task) }
+    }
+  }
+  claim every pub method except [exit, link, unlink, connect, disconnect, receive] {
+    identical(@links, old @links)
+  }
   claim every pub method except [link, receive] {
     every a: TaskId, b: TaskId {
       if @is_linked(a, b) { (old self).is_linked(a, b) }
     }
   }
+  claim every pub method except [exit, register, unregister, connect, disconnect, receive] {
+    identical(@names, old @names)
+  }
+  claim every pub method except [connect, disconnect] { @peers.has_same_connections(old @peers) }
   // A lost connection stays lost.
   claim every pub method {
     every peer: NodeId, connection: Int {
@@ -104,13 +123,19 @@ pub type Node<R: Copy + Owned> {
   }
 
 pub fn Node.new(id: NodeId) -> Node<R> {
-  claim result.is_valid()
+  claim result.is_valid() and result.id == id
+  claim every task: TaskId { not result.is_reachable(task) }
+  claim every peer: NodeId { result.last_connection(peer) == 0 }
 
   Node { id }
 }
 
 // Reports a new task. To spawn one with a link, report the link before you let the task run.
 pub fn Node.spawn(edit self, traps_exits: Bool = false) -> TaskId {
+  claim @is_running(result) and @traps_exits(result) == traps_exits
+  claim result.node == @id and not (old self).has_spawned(result)
+  claim @has_kept_other_tasks(old self, result)
+
   @tasks_spawned += 1
   task = TaskId { node: @id, number: @tasks_spawned }
   @running[task] = Task { traps_exits }
@@ -126,6 +151,10 @@ pub fn Node.traps_exits(self, task: TaskId) -> Bool {
 
 // A task that traps exits gets a notice when a linked task ends, and is never stopped by a link.
 pub fn Node.set_traps_exits(edit self, task: TaskId, traps_exits: Bool) fails Refusal {
+  claim fails == not (old self).is_running(task)
+  claim if succeeds { @traps_exits(task) == traps_exits }
+  claim @has_kept_other_tasks(old self, task)
+
   edit found = @running.get(task) else fail :not_running(task)
   found.traps_exits = traps_exits
 }
@@ -136,6 +165,11 @@ pub fn Node.exit(edit self, task: TaskId, reason: Reason<R>) -> Effects<R> fails
   spec was_valid = (old self).is_valid()
 
   claim if was_valid and (old self).is_running(task) { succeeds }
+  claim fails == not (old self).has_spawned(task)
+  claim if succeeds and not (old self).is_running(task) {
+    identical(self, old self) and result.is_empty()
+  }
+
   claim if succeeds { not @is_running(task) and @is_addressed(result, reason) }
   claim if succeeds { @stopped_once(old self, result.stops, task) }
   claim if succeeds { leads_back(result.stops, [task]) }
@@ -290,7 +324,14 @@ pub fn Node.register(edit self, task: TaskId, name: Str) fails Refusal {
 }
 
 // Frees a name, and returns the task that had it.
-pub fn Node.unregister(edit self, name: Str) -> ignorable TaskId? { @names.remove(name) }
+pub fn Node.unregister(edit self, name: Str) -> ignorable TaskId? {
+  claim result == (old self).find(name)
+  claim every n: Text {
+    @find(n) == if n == name { none } else { (old self).find(n) }
+  }
+
+  @names.remove(name)
+}
 
 fn Node.has_spawned(self, task: TaskId) -> Bool {
   task.node == @id and 1 <= task.number <= @tasks_spawned

@@ -12,6 +12,7 @@ pub fn Node.last_connection(self, peer: NodeId) -> Int { @peers.last_connection(
 pub fn Node.connect(edit self, peer: NodeId, connection: Int) -> Effects<R> fails Refusal {
   claim fails == (peer == @id or connection <= (old self).last_connection(peer))
   claim if succeeds { @is_connected(peer) and @last_connection(peer) == connection }
+  claim @has_kept_other_connections(old self, peer)
   claim if succeeds { @stopped_once(old self, result.stops, none) }
   claim if succeeds { @fired_once(old self, result.notices) }
   claim if succeeds and (old self).is_valid() {
@@ -34,7 +35,11 @@ pub fn Node.connect(edit self, peer: NodeId, connection: Int) -> Effects<R> fail
 // Reports that a connection was lost, and with it any earlier one. To this node's tasks, it's as if
 // each of the peer's tasks had ended with `no_connection`. A later connection is left alone.
 pub fn Node.disconnect(edit self, peer: NodeId, connection: Int) -> Effects<R> {
-  claim @has_lost(peer, connection)
+  claim @has_lost(peer, connection) and @has_kept_other_connections(old self, peer)
+  claim if connection < (old self).last_connection(peer) {
+    identical(self, old self) and result.is_empty()
+  }
+
   claim @stopped_once(old self, result.stops, none) and @fired_once(old self, result.notices)
   claim @is_addressed(result, :no_connection)
   claim if (old self).is_valid() { @kept_live_monitors(old self) and @kept_live_links(old self) }
@@ -88,7 +93,7 @@ fn Node.handle(edit self, local: TaskId, remote: TaskId, body: Body<R>) -> Effec
   claim if (old self).is_valid() { @kept_own_monitors(old self, local, remote, body) }
   claim @ignored_old_link(old self, local, remote, body, result)
   claim if not is_fatal(body) { @stopped_nobody(old self, result.stops) }
-  claim @peers.has_same_connections(old @peers) and @monitors_made == old @monitors_made
+  claim @peers.has_same_connections(old @peers) and @only_lost_tasks(old self)
 
   var out = Effects<R> {}
   match body {
@@ -144,7 +149,7 @@ fn Node.handle_exit(edit self, local: TaskId, remote: TaskId, reason: Reason<R>)
   claim if (old self).is_valid() { @fired_once(old self, result.notices) }
   claim if (old self).is_valid() { @kept_live_monitors(old self) }
   claim if reason is :normal { @stopped_nobody(old self, result.stops) }
-  claim @peers.is_like(old @peers) and @monitors_made == old @monitors_made
+  claim @peers.is_like(old @peers) and @only_lost_tasks(old self)
 
   @links.remove(local, remote)
   if @traps_exits(local) {

@@ -38,6 +38,22 @@ spec fn Node.is_tidy_except(self, ended: [TaskId]) -> Bool {
     }
 }
 
+pub spec fn Node.has_kept_other_tasks(self, before: Node<R>, task: TaskId) -> Bool {
+  every t: TaskId {
+    t == task
+      or (@is_running(t) == before.is_running(t) and @traps_exits(t) == before.traps_exits(t))
+  }
+}
+
+pub spec fn Node.has_kept_other_connections(self, before: Node<R>, peer: NodeId) -> Bool {
+  every p: NodeId {
+    if p != peer {
+      @is_connected(p) == before.is_connected(p)
+        and @last_connection(p) == before.last_connection(p)
+    }
+  }
+}
+
 // Counts the notices that say that a monitor fired.
 pub spec fn firings<R: Copy + Owned>(notices: [Notice<R>], monitor: Monitor) -> Int {
   notices.count(notice => notice.kind == :down(monitor))

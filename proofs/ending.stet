@@ -8,16 +8,21 @@ spec fn Node.has_just_lost(self, ended: [TaskId]) -> Bool {
   @is_tidy_except(ended) and every task in ended { not @is_reachable(task) }
 }
 
-// No id, task, link or monitor was added, and the tasks that are left trap exits as they did.
-spec fn Node.only_lost(self, before: Node<R>) -> Bool {
+// No id or task was added, and the tasks that are left trap exits as they did.
+spec fn Node.only_lost_tasks(self, before: Node<R>) -> Bool {
   @id == before.id
     and @tasks_spawned == before.tasks_spawned
     and @monitors_made == before.monitors_made
-    and (every t: TaskId {
+    and every t: TaskId {
       if @is_running(t) {
         before.is_running(t) and @traps_exits(t) == before.traps_exits(t)
       }
-    })
+    }
+}
+
+// Nor was a link or a monitor added.
+spec fn Node.only_lost(self, before: Node<R>) -> Bool {
+  @only_lost_tasks(before)
     and (every a: TaskId, b: TaskId {
       if @is_linked(a, b) { before.is_linked(a, b) }
     })
