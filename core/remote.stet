@@ -15,6 +15,21 @@ pub fn Node.connect(edit self, peer: NodeId, connection: Int) -> Effects<R> fail
   claim @has_kept_other_connections(old self, peer)
   claim if succeeds { @stopped_once(old self, result.stops, none) }
   claim if succeeds { @fired_once(old self, result.notices) }
+  claim if succeeds {
+    @is_addressed(result, :no_connection) and leads_back_to(result.stops, peer)
+  }
+
+  claim if succeeds and (old self).is_valid() { @left_no_orphans(old self) }
+  claim if succeeds and (old self).is_valid() { @warned_once(old self, result.notices) }
+  claim if succeeds and (old self).is_valid() { @released_names(old self, result.released) }
+  claim if succeeds and (old self).is_valid() {
+    every a: TaskId, b: TaskId {
+      crosses = a.node == peer or b.node == peer
+      is_live = @is_reachable(a) and @is_reachable(b)
+      @is_linked(a, b) == ((old self).is_linked(a, b) and is_live and not crosses)
+    }
+  }
+
   claim if succeeds and (old self).is_valid() {
     every m: Monitor {
       crosses = m.watcher.node == peer or m.target.node == peer
@@ -41,7 +56,7 @@ pub fn Node.disconnect(edit self, peer: NodeId, connection: Int) -> Effects<R> {
   }
 
   claim @stopped_once(old self, result.stops, none) and @fired_once(old self, result.notices)
-  claim @is_addressed(result, :no_connection)
+  claim @is_addressed(result, :no_connection) and leads_back_to(result.stops, peer)
   claim if (old self).is_valid() { @kept_live_monitors(old self) and @kept_live_links(old self) }
   claim if (old self).is_valid() { @left_no_orphans(old self) }
   claim if (old self).is_valid() { @warned_once(old self, result.notices) }
@@ -50,7 +65,12 @@ pub fn Node.disconnect(edit self, peer: NodeId, connection: Int) -> Effects<R> {
   if not @peers.close(peer, connection) { return Effects {} }
 
   // A task may be listed twice, but then it has nothing left to end the second time.
-  @end(@links.tasks_on(peer) + @monitors.tasks_on(peer), :no_connection)
+  ended = @links.tasks_on(peer) + @monitors.tasks_on(peer)
+
+  // The proof passes without this step, but only after a long search.
+  prove if (old self).is_valid() { @has_valid_ids() and @has_just_lost(ended) }
+
+  @end(ended, :no_connection)
 }
 
 // Reports a signal from another node. A repeat does nothing, nor does one from a lost connection.
@@ -65,6 +85,14 @@ pub fn Node.receive(edit self, signal: Signal<R>) -> Effects<R> fails Refusal {
   claim if succeeds and is_handled { @fired_once(old self, result.notices) }
   claim if succeeds and is_handled {
     @kept_own_monitors(old self, signal.to, signal.from, signal.body)
+  }
+
+  claim if succeeds and is_handled { @released_names(old self, result.released) }
+  claim if succeeds and is_handled { @kept_other_links(old self, signal.to, signal.from) }
+  claim if succeeds and is_handled and signal.body is :exit(reason) {
+    if (old self).has_firm_link(signal.to, signal.from) {
+      @took_exit(old self, signal.to, signal.from, reason, result)
+    }
   }
 
   claim if succeeds {
@@ -91,6 +119,14 @@ fn Node.handle(edit self, local: TaskId, remote: TaskId, body: Body<R>) -> Effec
   claim if (old self).is_valid() { @stopped_once(old self, result.stops, none) }
   claim if (old self).is_valid() { @fired_once(old self, result.notices) }
   claim if (old self).is_valid() { @kept_own_monitors(old self, local, remote, body) }
+  claim if (old self).is_valid() { @released_names(old self, result.released) }
+  claim if (old self).is_valid() { @kept_other_links(old self, local, remote) }
+  claim if (old self).is_valid() and body is :exit(reason) {
+    if (old self).has_firm_link(local, remote) {
+      @took_exit(old self, local, remote, reason, result)
+    }
+  }
+
   claim @ignored_old_link(old self, local, remote, body, result)
   claim if not is_fatal(body) { @stopped_nobody(old self, result.stops) }
   claim @peers.has_same_connections(old @peers) and @only_lost_tasks(old self)
@@ -143,11 +179,14 @@ fn Node.handle_link(edit self, local: TaskId, remote: TaskId, edit signals: List
 
 // The remote task's other links are left alone, since each of them gets a signal of its own.
 fn Node.handle_exit(edit self, local: TaskId, remote: TaskId, reason: Reason<R>) -> Effects<R> {
-  proved require local.node == @id and @is_linked(local, remote)
+  proved require local.node == @id and @is_connected(remote.node) and @is_linked(local, remote)
   claim if (old self).is_valid() { @is_valid() }
   claim if (old self).is_valid() { @stopped_once(old self, result.stops, none) }
   claim if (old self).is_valid() { @fired_once(old self, result.notices) }
   claim if (old self).is_valid() { @kept_live_monitors(old self) }
+  claim if (old self).is_valid() { @released_names(old self, result.released) }
+  claim if (old self).is_valid() { @kept_other_links(old self, local, remote) }
+  claim if (old self).is_valid() { @took_exit(old self, local, remote, reason, result) }
   claim if reason is :normal { @stopped_nobody(old self, result.stops) }
   claim @peers.is_like(old @peers) and @only_lost_tasks(old self)
 
@@ -164,7 +203,16 @@ fn Node.handle_exit(edit self, local: TaskId, remote: TaskId, reason: Reason<R>)
   prove if (old self).is_valid() { @has_valid_ids() and @has_just_lost([local]) }
 
   var out = @end([local], reason)
-  out.stops.insert(0, Stop { task: local, cause: remote, reason })
+  first = Stop { task: local, cause: remote, reason }
+
+  // These steps only shorten the search too.
+  proof lead_with(first, out.stops)
+  prove every stop in out.stops { stop.task != local and (old self).is_running(stop.task) }
+  prove if (old self).is_valid() {
+    every stop in out.stops { stop.cause != remote }
+  }
+
+  out.stops.insert(0, first)
   out
 }
 

@@ -122,6 +122,13 @@ pub spec fn leads_back<R: Copy + Owned>(stops: [Stop<R>], origins: [TaskId]) -> 
   }
 }
 
+// Each stop's cause is a task on this peer, or else an earlier stop's task.
+pub spec fn leads_back_to<R: Copy + Owned>(stops: [Stop<R>], peer: NodeId) -> Bool {
+  every at, stop in stops {
+    stop.cause.node == peer or stops[..at].any(earlier => earlier.task == stop.cause)
+  }
+}
+
 // A task that lost a link is either stopped or traps exits.
 pub spec fn Node.left_no_orphans(self, before: Node<R>) -> Bool {
   every a: TaskId, b: TaskId {
@@ -144,6 +151,31 @@ pub spec fn Node.kept_live_links(self, before: Node<R>) -> Bool {
   }
 }
 
+// The same, apart from the link between these two tasks.
+pub spec fn Node.kept_other_links(self, before: Node<R>, to: TaskId, from: TaskId) -> Bool {
+  every a: TaskId, b: TaskId {
+    is_pair(a, b, to, from)
+      or @is_linked(a, b) == (before.is_linked(a, b) and @is_reachable(a) and @is_reachable(b))
+  }
+}
+
+// An exit that came as a signal ended its link, and spread just as a local one would.
+pub spec fn Node.took_exit(
+  self,
+  before: Node<R>,
+  to: TaskId,
+  from: TaskId,
+  reason: Reason<R>,
+  out: Effects<R>,
+) -> Bool {
+  not @is_linked(to, from)
+    and @is_addressed(out, reason)
+    and @warned_once(before, out.notices)
+    and leads_back(out.stops, [from])
+    and (every stop in out.stops { (stop.cause == from) == (stop.task == to) })
+    and if reason is not :normal { @left_no_orphans(before) }
+}
+
 // The names of the tasks that ended are free, and are the ones listed. The others are as they were.
 pub spec fn Node.released_names(self, before: Node<R>, released: [Released]) -> Bool {
   (every name: Text, t: TaskId {
@@ -154,12 +186,13 @@ pub spec fn Node.released_names(self, before: Node<R>, released: [Released]) -> 
     }
 }
 
-// Each stop and notice gives this reason. A notice goes to a running task, and a monitor's goes to
-// its watcher.
+// Each stop and notice gives this reason. A notice goes to a running task, and is about an exit or
+// a monitor. A monitor's goes to its watcher.
 pub spec fn Node.is_addressed(self, out: Effects<R>, reason: Reason<R>) -> Bool {
   (every stop in out.stops { identical(stop.reason, reason) }) and every notice in out.notices {
     identical(notice.reason, reason)
       and @is_running(notice.to)
+      and notice.kind is not :link_failed
       and if notice.kind is :down(m) { notice.to == m.watcher and notice.about == m.target }
   }
 }
@@ -167,6 +200,17 @@ pub spec fn Node.is_addressed(self, out: Effects<R>, reason: Reason<R>) -> Bool 
 // Whether a task has unlinked from a remote one, and has neither been answered nor linked again.
 pub spec fn Node.is_unlinking(self, task: TaskId, other: TaskId) -> Bool {
   @peers.pending_unlink(task, other) is some(unlink) and not unlink.has_relinked
+}
+
+// Whether a task has unlinked from a remote one and hasn't been answered, even if it's linked
+// again.
+pub spec fn Node.awaits_ack(self, task: TaskId, other: TaskId) -> Bool {
+  @peers.pending_unlink(task, other) is not none
+}
+
+// Whether a task has a link to a remote one, and no news of an earlier link can still be in flight.
+pub spec fn Node.has_firm_link(self, task: TaskId, other: TaskId) -> Bool {
+  @is_linked(task, other) and not @awaits_ack(task, other)
 }
 
 // Whether a connection was reported lost, or a later one has replaced it.

@@ -152,3 +152,9 @@ spec fn Node.has_released(
       released.has(r) == (was.has(r) or (r.task == ended and done.has(r.name)))
     }
 }
+
+// Stops that lead back to a task also lead back to whatever stopped that task.
+proof fn lead_with<R: Copy + Owned>(first: Stop<R>, later: [Stop<R>]) {
+  require leads_back(later, [first.task])
+  claim leads_back([first] + later, [first.cause])
+}
