@@ -115,6 +115,17 @@ pub type Node<R: Copy + Owned> {
     identical(@names, old @names)
   }
   claim every pub method except [connect, disconnect] { @peers.has_same_connections(old @peers) }
+  claim every pub method except [connect, disconnect, receive] {
+    @peers.has_received_same(old @peers)
+  }
+  // A signal that has been taken is never taken again.
+  claim every pub method {
+    every peer: NodeId, connection: Int, sequence: Int {
+      if (old self).has_passed(peer, connection, sequence) {
+        @has_passed(peer, connection, sequence)
+      }
+    }
+  }
   // A lost connection stays lost.
   claim every pub method {
     every peer: NodeId, connection: Int {

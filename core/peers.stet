@@ -113,6 +113,11 @@ pub fn Peers.finish_unlink(edit self, local: TaskId, remote: TaskId, number: Int
   }
 }
 
+// Returns how many signals have been taken from the open connection to a peer.
+pub spec fn Peers.received_from(self, peer: NodeId) -> Int {
+  @connections.get(peer)?.received else 0
+}
+
 pub spec fn Peers.has_same_connections(self, other: Peers) -> Bool {
   every peer: NodeId {
     @is_connected(peer) == other.is_connected(peer)
@@ -120,8 +125,13 @@ pub spec fn Peers.has_same_connections(self, other: Peers) -> Bool {
   }
 }
 
-// Whether two values differ only in how many signals they've counted.
+pub spec fn Peers.has_received_same(self, other: Peers) -> Bool {
+  every peer: NodeId { @received_from(peer) == other.received_from(peer) }
+}
+
+// Whether two values differ only in how many signals they've sent.
 pub spec fn Peers.is_like(self, other: Peers) -> Bool {
   @has_same_connections(other)
+    and @has_received_same(other)
     and every a: TaskId, b: TaskId { @pending_unlink(a, b) == other.pending_unlink(a, b) }
 }

@@ -12,6 +12,7 @@ pub fn Node.last_connection(self, peer: NodeId) -> Int { @peers.last_connection(
 pub fn Node.connect(edit self, peer: NodeId, connection: Int) -> Effects<R> fails Refusal {
   claim fails == (peer == @id or connection <= (old self).last_connection(peer))
   claim if succeeds { @is_connected(peer) and @last_connection(peer) == connection }
+  claim if succeeds { @peers.received_from(peer) == 0 }
   claim @has_kept_other_connections(old self, peer)
   claim if succeeds { @stopped_once(old self, result.stops, none) }
   claim if succeeds { @fired_once(old self, result.notices) }
@@ -75,11 +76,16 @@ pub fn Node.disconnect(edit self, peer: NodeId, connection: Int) -> Effects<R> {
 
 // Reports a signal from another node. A repeat does nothing, nor does one from a lost connection.
 pub fn Node.receive(edit self, signal: Signal<R>) -> Effects<R> fails Refusal {
-  spec arrival = (old @peers).arrival(signal)
-  spec is_late = arrival is :late or (old self).has_lost(signal.from.node, signal.connection)
-  spec is_handled = (old self).is_valid() and arrival is :next
+  spec is_next = (old self).is_next(signal)
+  spec is_late = (old self).has_passed(signal.from.node, signal.connection, signal.sequence)
+  spec is_handled = (old self).is_valid() and is_next
 
-  claim fails == (signal.to.node != @id or arrival is :early)
+  claim succeeds == (signal.to.node == @id and (is_next or is_late))
+  claim every peer: NodeId {
+    taken = if succeeds and is_next and peer == signal.from.node { 1 } else { 0 }
+    @peers.received_from(peer) == (old @peers).received_from(peer) + taken
+  }
+
   claim if succeeds and is_late { identical(self, old self) and result.is_empty() }
   claim if succeeds and is_handled { @stopped_once(old self, result.stops, none) }
   claim if succeeds and is_handled { @fired_once(old self, result.notices) }
@@ -129,7 +135,8 @@ fn Node.handle(edit self, local: TaskId, remote: TaskId, body: Body<R>) -> Effec
 
   claim @ignored_old_link(old self, local, remote, body, result)
   claim if not is_fatal(body) { @stopped_nobody(old self, result.stops) }
-  claim @peers.has_same_connections(old @peers) and @only_lost_tasks(old self)
+  claim @peers.has_same_connections(old @peers) and @peers.has_received_same(old @peers)
+  claim @only_lost_tasks(old self)
 
   var out = Effects<R> {}
   match body {

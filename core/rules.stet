@@ -50,6 +50,7 @@ pub spec fn Node.has_kept_other_connections(self, before: Node<R>, peer: NodeId)
     if p != peer {
       @is_connected(p) == before.is_connected(p)
         and @last_connection(p) == before.last_connection(p)
+        and @peers.received_from(p) == before.peers.received_from(p)
     }
   }
 }
@@ -217,6 +218,20 @@ pub spec fn Node.has_firm_link(self, task: TaskId, other: TaskId) -> Bool {
 pub spec fn Node.has_lost(self, peer: NodeId, connection: Int) -> Bool {
   connection < @last_connection(peer)
     or (connection == @last_connection(peer) and not @is_connected(peer))
+}
+
+// Whether a signal is on the open connection, and directly follows the last one taken from it.
+pub spec fn Node.is_next(self, signal: Signal<R>) -> Bool {
+  peer = signal.from.node
+  @is_connected(peer)
+    and signal.connection == @last_connection(peer)
+    and signal.sequence == @peers.received_from(peer) + 1
+}
+
+// Whether a connection was lost, or else its signal with this number has already been taken.
+pub spec fn Node.has_passed(self, peer: NodeId, connection: Int, sequence: Int) -> Bool {
+  @has_lost(peer, connection)
+    or (connection == @last_connection(peer) and sequence <= @peers.received_from(peer))
 }
 
 // Whether a signal is an abnormal exit.
