@@ -118,6 +118,9 @@ pub type Node<R: Copy + Owned> {
   claim every pub method except [connect, disconnect, receive] {
     @peers.has_received_same(old @peers)
   }
+  claim every pub method except [link, unlink, connect, disconnect, receive] {
+    @peers.has_same_unlinks(old @peers)
+  }
   // A signal that has been taken is never taken again.
   claim every pub method {
     every peer: NodeId, connection: Int, sequence: Int {
@@ -218,6 +221,14 @@ pub fn Node.link(edit self, task: TaskId, other: TaskId) -> Effects<R> fails Ref
     }
   }
 
+  // Linking again doesn't end the wait for an unlink's acknowledgment.
+  claim @awaited_ack(task, other) == (old self).awaited_ack(task, other)
+  claim if @is_linked(task, other) and not (old self).is_linked(task, other) {
+    not @is_unlinking(task, other)
+  }
+
+  claim @has_kept_other_unlinks(old self, task, other)
+
   @check_running(task)
 
   var out = Effects<R> {}
@@ -238,6 +249,7 @@ pub fn Node.unlink(edit self, task: TaskId, other: TaskId) -> Effects<R> fails R
   claim fails == not (old self).is_running(task)
   claim if succeeds { result.stops.is_empty() and result.notices.is_empty() }
   claim if succeeds { @is_unlinking(task, other) == @is_connected(other.node) }
+  claim @has_kept_other_unlinks(old self, task, other)
   claim if succeeds {
     every a: TaskId, b: TaskId {
       @is_linked(a, b) == ((old self).is_linked(a, b) and not is_pair(a, b, task, other))

@@ -129,9 +129,11 @@ pub spec fn Peers.has_received_same(self, other: Peers) -> Bool {
   every peer: NodeId { @received_from(peer) == other.received_from(peer) }
 }
 
+pub spec fn Peers.has_same_unlinks(self, other: Peers) -> Bool {
+  every a: TaskId, b: TaskId { @pending_unlink(a, b) == other.pending_unlink(a, b) }
+}
+
 // Whether two values differ only in how many signals they've sent.
 pub spec fn Peers.is_like(self, other: Peers) -> Bool {
-  @has_same_connections(other)
-    and @has_received_same(other)
-    and every a: TaskId, b: TaskId { @pending_unlink(a, b) == other.pending_unlink(a, b) }
+  @has_same_connections(other) and @has_received_same(other) and @has_same_unlinks(other)
 }

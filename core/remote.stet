@@ -13,6 +13,10 @@ pub fn Node.connect(edit self, peer: NodeId, connection: Int) -> Effects<R> fail
   claim fails == (peer == @id or connection <= (old self).last_connection(peer))
   claim if succeeds { @is_connected(peer) and @last_connection(peer) == connection }
   claim if succeeds { @peers.received_from(peer) == 0 }
+  claim every a: TaskId, b: TaskId {
+    if succeeds and b.node == peer { @awaited_ack(a, b) is none }
+  }
+
   claim @has_kept_other_connections(old self, peer)
   claim if succeeds { @stopped_once(old self, result.stops, none) }
   claim if succeeds { @fired_once(old self, result.notices) }
@@ -95,6 +99,15 @@ pub fn Node.receive(edit self, signal: Signal<R>) -> Effects<R> fails Refusal {
 
   claim if succeeds and is_handled { @released_names(old self, result.released) }
   claim if succeeds and is_handled { @kept_other_links(old self, signal.to, signal.from) }
+  claim if succeeds and is_handled {
+    @is_linked(signal.to, signal.from)
+      == (old self).links_after(signal.to, signal.from, signal.body)
+  }
+
+  claim if succeeds and is_next {
+    @kept_unanswered_unlinks(old self, signal.to, signal.from, signal.body)
+  }
+
   claim if succeeds and is_handled and signal.body is :exit(reason) {
     if (old self).has_firm_link(signal.to, signal.from) {
       @took_exit(old self, signal.to, signal.from, reason, result)
@@ -127,6 +140,11 @@ fn Node.handle(edit self, local: TaskId, remote: TaskId, body: Body<R>) -> Effec
   claim if (old self).is_valid() { @kept_own_monitors(old self, local, remote, body) }
   claim if (old self).is_valid() { @released_names(old self, result.released) }
   claim if (old self).is_valid() { @kept_other_links(old self, local, remote) }
+  claim if (old self).is_valid() {
+    @is_linked(local, remote) == (old self).links_after(local, remote, body)
+  }
+
+  claim @kept_unanswered_unlinks(old self, local, remote, body)
   claim if (old self).is_valid() and body is :exit(reason) {
     if (old self).has_firm_link(local, remote) {
       @took_exit(old self, local, remote, reason, result)

@@ -46,12 +46,28 @@ pub spec fn Node.has_kept_other_tasks(self, before: Node<R>, task: TaskId) -> Bo
 }
 
 pub spec fn Node.has_kept_other_connections(self, before: Node<R>, peer: NodeId) -> Bool {
-  every p: NodeId {
-    if p != peer {
-      @is_connected(p) == before.is_connected(p)
-        and @last_connection(p) == before.last_connection(p)
-        and @peers.received_from(p) == before.peers.received_from(p)
+  (every a: TaskId, b: TaskId {
+    if b.node != peer {
+      @peers.pending_unlink(a, b) == before.peers.pending_unlink(a, b)
     }
+  })
+    and every p: NodeId {
+      if p != peer {
+        @is_connected(p) == before.is_connected(p)
+          and @last_connection(p) == before.last_connection(p)
+          and @peers.received_from(p) == before.peers.received_from(p)
+      }
+    }
+}
+
+pub spec fn Node.has_kept_other_unlinks(
+  self,
+  before: Node<R>,
+  task: TaskId,
+  other: TaskId,
+) -> Bool {
+  every a: TaskId, b: TaskId {
+    (a == task and b == other) or @peers.pending_unlink(a, b) == before.peers.pending_unlink(a, b)
   }
 }
 
@@ -203,15 +219,37 @@ pub spec fn Node.is_unlinking(self, task: TaskId, other: TaskId) -> Bool {
   @peers.pending_unlink(task, other) is some(unlink) and not unlink.has_relinked
 }
 
-// Whether a task has unlinked from a remote one and hasn't been answered, even if it's linked
-// again.
-pub spec fn Node.awaits_ack(self, task: TaskId, other: TaskId) -> Bool {
-  @peers.pending_unlink(task, other) is not none
+// Returns the number of a task's unanswered unlink from a remote one, even if it has linked again.
+pub spec fn Node.awaited_ack(self, task: TaskId, other: TaskId) -> Int? {
+  @peers.pending_unlink(task, other)?.number
+}
+
+// After a signal, each unlink is still pending, unless that signal was its own acknowledgment.
+pub spec fn Node.kept_unanswered_unlinks(
+  self,
+  before: Node<R>,
+  to: TaskId,
+  from: TaskId,
+  body: Body<R>,
+) -> Bool {
+  is_answered = body is :unlink_ack(number) and before.awaited_ack(to, from) == number
+  left = if is_answered { none } else { before.peers.pending_unlink(to, from) }
+  @peers.pending_unlink(to, from) == left and @has_kept_other_unlinks(before, to, from)
 }
 
 // Whether a task has a link to a remote one, and no news of an earlier link can still be in flight.
 pub spec fn Node.has_firm_link(self, task: TaskId, other: TaskId) -> Bool {
-  @is_linked(task, other) and not @awaits_ack(task, other)
+  @is_linked(task, other) and @awaited_ack(task, other) is none
+}
+
+// Whether two tasks should be linked once this node has taken a signal from one to the other.
+pub spec fn Node.links_after(self, to: TaskId, from: TaskId, body: Body<R>) -> Bool {
+  match body {
+    :link => @is_linked(to, from) or (@is_running(to) and not @is_unlinking(to, from))
+    :link_failed | :exit(_) => @is_linked(to, from) and not @has_firm_link(to, from)
+    :unlink(_) => false
+    :unlink_ack(_) | :monitor(_) | :demonitor(_) | :down(_, _) => @is_linked(to, from)
+  }
 }
 
 // Whether a connection was reported lost, or a later one has replaced it.
@@ -243,8 +281,8 @@ pub spec fn Node.stopped_nobody(self, before: Node<R>, stops: [Stop<R>]) -> Bool
   stops.is_empty() and identical(@running, before.running)
 }
 
-// A signal about a link that's gone stops nobody and tells nobody. While the unlink is pending, it
-// doesn't bring the link back either.
+// A signal about a link that's gone stops nobody and tells nobody, even if the task has linked
+// again since its unlink. While the unlink is pending, it doesn't bring the link back either.
 pub spec fn Node.ignored_old_link(
   self,
   before: Node<R>,
@@ -253,8 +291,8 @@ pub spec fn Node.ignored_old_link(
   body: Body<R>,
   out: Effects<R>,
 ) -> Bool {
-  if body is :link | :link_failed | :exit(_) and not before.is_linked(to, from) {
-    out.stops.is_empty()
+  if body is :link | :link_failed | :exit(_) and not before.has_firm_link(to, from) {
+    @stopped_nobody(before, out.stops)
       and out.notices.is_empty()
       and if before.is_unlinking(to, from) { identical(@links, before.links) }
   }
