@@ -5,7 +5,7 @@
 
 pub module
 
-part core/ending, core/remote, core/rules, proofs/ending
+part core/ending, core/remote, core/rules, core/signal_rules, proofs/ending
 
 import ./core/effects { down_notice }
 import ./core/ids
@@ -221,6 +221,18 @@ pub fn Node.link(edit self, task: TaskId, other: TaskId) -> Effects<R> fails Ref
     }
   }
 
+  claim if succeeds and (old self).is_valid() {
+    failure = Notice { to: task, about: other, kind: :link_failed, reason: @why_unreachable(other) }
+    is_just(result.notices, if @is_reachable(other) { none } else { failure })
+  }
+
+  claim if succeeds and (old self).is_valid() {
+    is_new = @is_linked(task, other) and not (old self).is_linked(task, other)
+    @sent_just(result.signals, task, other, if is_new { :link } else { none })
+  }
+
+  claim if succeeds { result.released.is_empty() }
+
   // Linking again doesn't end the wait for an unlink's acknowledgment.
   claim @awaited_ack(task, other) == (old self).awaited_ack(task, other)
   claim if @is_linked(task, other) and not (old self).is_linked(task, other) {
@@ -248,7 +260,12 @@ pub fn Node.link(edit self, task: TaskId, other: TaskId) -> Effects<R> fails Ref
 pub fn Node.unlink(edit self, task: TaskId, other: TaskId) -> Effects<R> fails Refusal {
   claim fails == not (old self).is_running(task)
   claim if succeeds { result.stops.is_empty() and result.notices.is_empty() }
+  claim if succeeds { result.released.is_empty() }
   claim if succeeds { @is_unlinking(task, other) == @is_connected(other.node) }
+  claim if succeeds {
+    @sent_just(result.signals, task, other, :unlink(@awaited_ack(task, other) else 0))
+  }
+
   claim @has_kept_other_unlinks(old self, task, other)
   claim if succeeds {
     every a: TaskId, b: TaskId {
@@ -273,7 +290,7 @@ pub fn Node.is_pending(self, monitor: Monitor) -> Bool { @monitors.has(monitor) 
 pub fn Node.monitor(edit self, watcher: TaskId, target: TaskId) -> (Monitor, Effects<R>)
     fails Refusal {
   claim fails == not (old self).is_running(watcher)
-  claim if succeeds { result.1.stops.is_empty() }
+  claim if succeeds { result.1.stops.is_empty() and result.1.released.is_empty() }
   claim if succeeds and (old self).is_valid() {
     (made, out) = result
     made.watcher == watcher
@@ -291,6 +308,19 @@ pub fn Node.monitor(edit self, watcher: TaskId, target: TaskId) -> (Monitor, Eff
 
   claim if succeeds {
     every m: Monitor { m == result.0 or @is_pending(m) == (old self).is_pending(m) }
+  }
+
+  claim if succeeds and (old self).is_valid() {
+    (made, out) = result
+    down = Notice {
+      to: watcher,
+      about: target,
+      kind: :down(made),
+      reason: @why_unreachable(target),
+    }
+
+    is_just(out.notices, if @is_reachable(target) { none } else { down })
+      and @sent_just(out.signals, watcher, target, :monitor(made.number))
   }
 
   @check_running(watcher)
@@ -316,6 +346,17 @@ pub fn Node.demonitor(edit self, monitor: Monitor) -> Effects<R> fails Refusal {
     every m: Monitor {
       @is_pending(m) == ((old self).is_pending(m) and m != monitor)
     }
+  }
+
+  claim if succeeds { result.released.is_empty() }
+  claim if succeeds {
+    removal: Body<R>? = if (old self).is_pending(monitor) {
+      :demonitor(monitor.number)
+    } else {
+      none
+    }
+
+    @sent_just(result.signals, monitor.watcher, monitor.target, removal)
   }
 
   @check_running(monitor.watcher)

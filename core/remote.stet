@@ -94,7 +94,7 @@ pub fn Node.receive(edit self, signal: Signal<R>) -> Effects<R> fails Refusal {
   claim if succeeds and is_handled { @stopped_once(old self, result.stops, none) }
   claim if succeeds and is_handled { @fired_once(old self, result.notices) }
   claim if succeeds and is_handled {
-    @kept_own_monitors(old self, signal.to, signal.from, signal.body)
+    @updated_monitors(old self, signal.to, signal.from, signal.body)
   }
 
   claim if succeeds and is_handled { @released_names(old self, result.released) }
@@ -102,6 +102,10 @@ pub fn Node.receive(edit self, signal: Signal<R>) -> Effects<R> fails Refusal {
   claim if succeeds and is_handled {
     @is_linked(signal.to, signal.from)
       == (old self).links_after(signal.to, signal.from, signal.body)
+  }
+
+  claim if succeeds and is_next {
+    @answered(old self, signal.to, signal.from, signal.body, result)
   }
 
   claim if succeeds and is_next {
@@ -137,13 +141,14 @@ fn Node.handle(edit self, local: TaskId, remote: TaskId, body: Body<R>) -> Effec
   claim if (old self).is_valid() { @is_valid() }
   claim if (old self).is_valid() { @stopped_once(old self, result.stops, none) }
   claim if (old self).is_valid() { @fired_once(old self, result.notices) }
-  claim if (old self).is_valid() { @kept_own_monitors(old self, local, remote, body) }
+  claim if (old self).is_valid() { @updated_monitors(old self, local, remote, body) }
   claim if (old self).is_valid() { @released_names(old self, result.released) }
   claim if (old self).is_valid() { @kept_other_links(old self, local, remote) }
   claim if (old self).is_valid() {
     @is_linked(local, remote) == (old self).links_after(local, remote, body)
   }
 
+  claim @answered(old self, local, remote, body, result)
   claim @kept_unanswered_unlinks(old self, local, remote, body)
   claim if (old self).is_valid() and body is :exit(reason) {
     if (old self).has_firm_link(local, remote) {

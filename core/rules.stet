@@ -7,6 +7,10 @@ pub spec fn Node.is_reachable(self, task: TaskId) -> Bool {
   @is_running(task) or @is_connected(task.node)
 }
 
+pub spec fn Node.why_unreachable(self, task: TaskId) -> Reason<R> {
+  if task.node == @id { :no_task } else { :no_connection }
+}
+
 // This is true of a new Node, and every method keeps it, so it's true of each Node that a user has.
 // It says that no link, monitor or name outlives its task or its connection.
 pub spec fn Node.is_valid(self) -> Bool { @has_valid_ids() and @is_tidy_except([]) }
@@ -71,6 +75,12 @@ pub spec fn Node.has_kept_other_unlinks(
   }
 }
 
+// Whether there's just this notice, or else none at all.
+pub spec fn is_just<R: Copy + Owned>(notices: [Notice<R>], expected: Notice<R>?) -> Bool {
+  notice = expected else return notices.is_empty()
+  notices.size == 1 and identical(notices[0], notice)
+}
+
 // Counts the notices that say that a monitor fired.
 pub spec fn firings<R: Copy + Owned>(notices: [Notice<R>], monitor: Monitor) -> Int {
   notices.count(notice => notice.kind == :down(monitor))
@@ -93,9 +103,9 @@ pub spec fn Node.kept_live_monitors(self, before: Node<R>) -> Bool {
   }
 }
 
-// After a signal, this node's tasks have the monitors that they had, apart from those that have
-// lost a task, and the one that the signal says is down.
-pub spec fn Node.kept_own_monitors(
+// After a signal, the monitors are those that haven't lost a task, less the one that it says is
+// down or removed, and with the one that it asks for if that one's target is running.
+pub spec fn Node.updated_monitors(
   self,
   before: Node<R>,
   to: TaskId,
@@ -103,10 +113,14 @@ pub spec fn Node.kept_own_monitors(
   body: Body<R>,
 ) -> Bool {
   every m: Monitor {
-    if @is_running(m.watcher) {
-      is_down = body is :down(number, _) and m == Monitor { watcher: to, target: from, number }
-      @is_pending(m) == (before.is_pending(m) and @is_reachable(m.target) and not is_down)
-    }
+    is_ours = m.watcher == to and m.target == from
+    is_theirs = m.watcher == from and m.target == to
+    is_added = is_theirs and body is :monitor(number) and number == m.number
+    is_removed = is_theirs and body is :demonitor(number) and number == m.number
+    is_down = is_ours and body is :down(number, _) and number == m.number
+    is_live = @is_reachable(m.watcher) and @is_reachable(m.target)
+    @is_pending(m)
+      == ((before.is_pending(m) or is_added) and is_live and not is_removed and not is_down)
   }
 }
 

@@ -1,0 +1,76 @@
+// The terms in which the claims say what a node sends, and how it answers. None of this is
+// compiled.
+
+part of links
+
+// Whether just this signal was sent. Nothing is sent if there's no body, or no connection for it.
+pub spec fn Node.sent_just(
+  self,
+  signals: [Signal<R>],
+  from: TaskId,
+  to: TaskId,
+  body: Body<R>?,
+) -> Bool {
+  if body is some(sent) and @is_connected(to.node) {
+    signals.size == 1 and says(signals[0], from, to, sent)
+  } else {
+    signals.is_empty()
+  }
+}
+
+pub spec fn says<R: Copy + Owned>(
+  signal: Signal<R>,
+  from: TaskId,
+  to: TaskId,
+  body: Body<R>,
+) -> Bool {
+  signal.from == from and signal.to == to and identical(signal.body, body)
+}
+
+// Returns the answer that a signal is owed. A link or a monitor that finds its target gone mustn't
+// be left waiting, unless that target's own unlink is already on its way.
+pub spec fn Node.answer_to(self, to: TaskId, from: TaskId, body: Body<R>) -> Body<R>? {
+  match body {
+    :link if not @is_running(to) and not @is_unlinking(to, from) => :link_failed
+    :monitor(number) if not @is_running(to) => :down(number, :no_task)
+    :unlink(number) => :unlink_ack(number)
+    else => none
+  }
+}
+
+// Returns the notice that a task is owed for a signal other than an exit.
+pub spec fn Node.notice_for(self, to: TaskId, from: TaskId, body: Body<R>) -> Notice<R>? {
+  match body {
+    :link_failed if @has_firm_link(to, from) => Notice {
+      to,
+      about: from,
+      kind: :link_failed,
+      reason: :no_task,
+    }
+    :down(number, reason) => {
+      monitor = Monitor { watcher: to, target: from, number }
+      if @is_pending(monitor) {
+        Notice { to, about: from, kind: :down(monitor), reason }
+      } else {
+        none
+      }
+    }
+    else => none
+  }
+}
+
+// A signal that doesn't end a link with an exit gives just the answer and the notice that it's
+// owed.
+pub spec fn Node.answered(
+  self,
+  before: Node<R>,
+  to: TaskId,
+  from: TaskId,
+  body: Body<R>,
+  out: Effects<R>,
+) -> Bool {
+  if body is not :exit(_) or not before.has_firm_link(to, from) {
+    @sent_just(out.signals, to, from, before.answer_to(to, from, body))
+      and is_just(out.notices, before.notice_for(to, from, body))
+  }
+}
