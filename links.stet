@@ -191,6 +191,7 @@ pub fn Node.exit(edit self, task: TaskId, reason: Reason<R>) -> Effects<R> fails
   claim if succeeds and was_valid { @kept_live_monitors(old self) and @kept_live_links(old self) }
   claim if succeeds and was_valid { @warned_once(old self, result.notices) }
   claim if succeeds and was_valid { @released_names(old self, result.released) }
+  claim if succeeds and was_valid { @told_peers(old self, result.signals, reason, none) }
   claim if succeeds and was_valid and reason is not :normal { @left_no_orphans(old self) }
 
   // A normal exit kills nobody.

@@ -15,10 +15,14 @@ fn Node.end(edit self, take ended: List<TaskId>, reason: Reason<R>) -> Effects<R
   claim if is_ready { @kept_live_monitors(old self) and @kept_live_links(old self) }
   claim if is_ready { @warned_once(old self, result.notices) }
   claim if is_ready { @released_names(old self, result.released) }
+  claim if is_ready { @told_peers(old self, result.signals, reason, none) }
   claim if is_ready and reason is not :normal { @left_no_orphans(old self) }
 
   var out = Effects<R> {}
   if reason is not :normal { out.stops = @spread(edit ended, reason) }
+
+  prove if is_ready { @has_valid_ids() and @has_just_lost(ended) }
+  prove if is_ready { ended.all(each => not @is_running(each)) }
 
   spec before = self
   spec stops = out.stops
@@ -26,9 +30,16 @@ fn Node.end(edit self, take ended: List<TaskId>, reason: Reason<R>) -> Effects<R
     invariant @has_cleared(before, ended[..at], out.released) and identical(out.stops, stops)
     invariant @fired_once(before, out.notices) and @is_addressed(out, reason)
     invariant if ended.all(each => not @is_running(each)) { @warned_once(before, out.notices) }
+    invariant if is_ready { @has_added_news(before, [], out.signals, reason) }
 
+    prove if is_ready { @can_report(task) }
     @break_links(task, reason, edit out)
+    prove if is_ready {
+      @can_report(task) and @has_added_news(before, [], out.signals, reason)
+    }
+
     @settle_monitors(task, reason, edit out)
+    prove if is_ready { @has_added_news(before, [], out.signals, reason) }
     @release_names(task, edit out.released)
   }
 
@@ -88,11 +99,11 @@ fn Node.break_links(edit self, ended: TaskId, reason: Reason<R>, edit out: Effec
 
 // Fires the monitors that watch an ended task, and removes the ones that it made.
 fn Node.settle_monitors(edit self, ended: TaskId, reason: Reason<R>, edit out: Effects<R>) {
-  claim @has_settled(old self, (old @monitors).involving(ended), old out, out, reason)
+  claim @has_settled(old self, ended, (old @monitors).involving(ended), old out, out, reason)
 
   monitors = @monitors.involving(ended)
   for at, monitor in monitors {
-    invariant @has_settled(old self, monitors[..at], old out, out, reason)
+    invariant @has_settled(old self, ended, monitors[..at], old out, out, reason)
 
     @monitors.remove(monitor)
     if @is_running(monitor.watcher) {

@@ -58,6 +58,19 @@ pub fn Peers.send<R: Copy + Owned>(
   edit out: List<Signal<R>>,
 ) {
   claim @is_like(old self)
+  claim if @is_connected(to.node) {
+    sent = Signal {
+      from,
+      to,
+      connection: @last_connection(to.node),
+      sequence: @connections[to.node].sent,
+      body: old body,
+    }
+
+    identical(out, old out + [sent])
+  } else {
+    identical(out, old out)
+  }
 
   connection = @last_connection(to.node)
   edit open = @connections.get(to.node) else return

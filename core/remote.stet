@@ -28,6 +28,10 @@ pub fn Node.connect(edit self, peer: NodeId, connection: Int) -> Effects<R> fail
   claim if succeeds and (old self).is_valid() { @warned_once(old self, result.notices) }
   claim if succeeds and (old self).is_valid() { @released_names(old self, result.released) }
   claim if succeeds and (old self).is_valid() {
+    @told_peers(old self, result.signals, :no_connection, none)
+  }
+
+  claim if succeeds and (old self).is_valid() {
     every a: TaskId, b: TaskId {
       crosses = a.node == peer or b.node == peer
       is_live = @is_reachable(a) and @is_reachable(b)
@@ -66,6 +70,7 @@ pub fn Node.disconnect(edit self, peer: NodeId, connection: Int) -> Effects<R> {
   claim if (old self).is_valid() { @left_no_orphans(old self) }
   claim if (old self).is_valid() { @warned_once(old self, result.notices) }
   claim if (old self).is_valid() { @released_names(old self, result.released) }
+  claim if (old self).is_valid() { @told_peers(old self, result.signals, :no_connection, none) }
 
   if not @peers.close(peer, connection) { return Effects {} }
 

@@ -202,6 +202,7 @@ pub spec fn Node.took_exit(
   not @is_linked(to, from)
     and @is_addressed(out, reason)
     and @warned_once(before, out.notices)
+    and @told_peers(before, out.signals, reason, (to, from))
     and leads_back(out.stops, [from])
     and (every stop in out.stops { (stop.cause == from) == (stop.task == to) })
     and if reason is not :normal { @left_no_orphans(before) }

@@ -74,3 +74,55 @@ pub spec fn Node.answered(
       and is_just(out.notices, before.notice_for(to, from, body))
   }
 }
+
+// Counts the signals that say this.
+pub spec fn sendings<R: Copy + Owned>(
+  signals: [Signal<R>],
+  from: TaskId,
+  to: TaskId,
+  body: Body<R>,
+) -> Int {
+  signals.count(signal => says(signal, from, to, body))
+}
+
+// Whether this signal is news of a link or a monitor that has gone, for a peer that can still hear
+// it.
+pub spec fn Node.is_news(
+  self,
+  before: Node<R>,
+  from: TaskId,
+  to: TaskId,
+  body: Body<R>,
+  reason: Reason<R>,
+) -> Bool {
+  @is_connected(to.node)
+    and @last_connection(to.node) == before.last_connection(to.node)
+    and match body {
+      :exit(given) =>
+        identical(given, reason) and before.is_linked(from, to) and not @is_linked(from, to)
+      :down(number, given) =>
+        identical(given, reason) and @dropped(before, Monitor { watcher: to, target: from, number })
+      :demonitor(number) => @dropped(before, Monitor { watcher: from, target: to, number })
+      else => false
+    }
+}
+
+pub spec fn Node.dropped(self, before: Node<R>, monitor: Monitor) -> Bool {
+  before.is_pending(monitor) and not @is_pending(monitor)
+}
+
+// When tasks end, each piece of news is sent once, and nothing else is sent. If an exit came as a
+// signal, `informed` is its link, whose other end already knows.
+pub spec fn Node.told_peers(
+  self,
+  before: Node<R>,
+  signals: [Signal<R>],
+  reason: Reason<R>,
+  informed: (TaskId, TaskId)?,
+) -> Bool {
+  every from: TaskId, to: TaskId, body: Body<R> {
+    is_known = body is :exit(_) and informed == (from, to)
+    sendings(signals, from, to, body)
+      == if @is_news(before, from, to, body, reason) and not is_known { 1 } else { 0 }
+  }
+}

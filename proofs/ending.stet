@@ -95,6 +95,7 @@ spec fn Node.has_broken(
 ) -> Bool {
   identical(self, Node { ..before, links: @links, peers: @peers })
     and @has_only_told(before, was, out, reason)
+    and (if before.can_report(ended) { @has_added_news(before, was.signals, out.signals, reason) })
     and (every m: Monitor { firings(out.notices, m) == firings(was.notices, m) })
     and every a: TaskId, b: TaskId {
       is_broken = (a == ended and done.has(b)) or (b == ended and done.has(a))
@@ -107,6 +108,7 @@ spec fn Node.has_broken(
 spec fn Node.has_settled(
   self,
   before: Node<R>,
+  ended: TaskId,
   done: [Monitor],
   was: Effects<R>,
   out: Effects<R>,
@@ -114,6 +116,7 @@ spec fn Node.has_settled(
 ) -> Bool {
   identical(self, Node { ..before, monitors: @monitors, peers: @peers })
     and @has_only_told(before, was, out, reason)
+    and (if before.can_report(ended) { @has_added_news(before, was.signals, out.signals, reason) })
     and (every a: TaskId, b: TaskId { warnings(out.notices, a, b) == warnings(was.notices, a, b) })
     and every m: Monitor {
       added = if done.has(m) and @is_running(m.watcher) { 1 } else { 0 }
@@ -134,6 +137,26 @@ spec fn Node.has_only_told(
     and identical(out.stops, was.stops)
     and identical(out.released, was.released)
     and if before.is_addressed(was, reason) { @is_addressed(out, reason) }
+}
+
+// The signals that were added are the news of what has gone since `before`.
+spec fn Node.has_added_news(
+  self,
+  before: Node<R>,
+  was: [Signal<R>],
+  signals: [Signal<R>],
+  reason: Reason<R>,
+) -> Bool {
+  every from: TaskId, to: TaskId, body: Body<R> {
+    added = if @is_news(before, from, to, body, reason) { 1 } else { 0 }
+    sendings(signals, from, to, body) == sendings(was, from, to, body) + added
+  }
+}
+
+// Whether this task is gone, and no running task is on a peer, so that its news can't be
+// misdirected.
+spec fn Node.can_report(self, ended: TaskId) -> Bool {
+  @has_valid_ids() and not @is_reachable(ended)
 }
 
 spec fn Node.has_released(
