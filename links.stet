@@ -114,6 +114,16 @@ pub type Node<R: Copy + Owned> {
   claim every pub method except [exit, register, unregister, connect, disconnect, receive] {
     identical(@names, old @names)
   }
+  claim every pub method except [
+    exit,
+    link,
+    unlink,
+    monitor,
+    demonitor,
+    connect,
+    disconnect,
+    receive,
+  ] { identical(@peers, old @peers) }
   claim every pub method except [connect, disconnect] { @peers.has_same_connections(old @peers) }
   claim every pub method except [connect, disconnect, receive] {
     @peers.has_received_same(old @peers)
@@ -188,6 +198,7 @@ pub fn Node.exit(edit self, task: TaskId, reason: Reason<R>) -> Effects<R> fails
   claim if succeeds { @stopped_once(old self, result.stops, task) }
   claim if succeeds { leads_back(result.stops, [task]) }
   claim if succeeds { @fired_once(old self, result.notices) }
+  claim if succeeds { @peers.has_numbered(old @peers, result.signals) }
   claim if succeeds and was_valid { @kept_live_monitors(old self) and @kept_live_links(old self) }
   claim if succeeds and was_valid { @warned_once(old self, result.notices) }
   claim if succeeds and was_valid { @released_names(old self, result.released) }
@@ -203,6 +214,10 @@ pub fn Node.exit(edit self, task: TaskId, reason: Reason<R>) -> Effects<R> fails
 
   if not @has_spawned(task) { fail :not_spawned_here(task) }
   if @running.swap_remove(task) is none { return Effects {} }
+
+  // The proof passes without this step, but only after a long search.
+  prove if was_valid { @has_valid_ids() and @has_just_lost([task]) }
+
   @end([task], reason)
 }
 
@@ -233,6 +248,7 @@ pub fn Node.link(edit self, task: TaskId, other: TaskId) -> Effects<R> fails Ref
   }
 
   claim if succeeds { result.released.is_empty() }
+  claim if succeeds { @peers.has_numbered(old @peers, result.signals) }
 
   // Linking again doesn't end the wait for an unlink's acknowledgment.
   claim @awaited_ack(task, other) == (old self).awaited_ack(task, other)
@@ -262,6 +278,7 @@ pub fn Node.unlink(edit self, task: TaskId, other: TaskId) -> Effects<R> fails R
   claim fails == not (old self).is_running(task)
   claim if succeeds { result.stops.is_empty() and result.notices.is_empty() }
   claim if succeeds { result.released.is_empty() }
+  claim if succeeds { @peers.has_numbered(old @peers, result.signals) }
   claim if succeeds { @is_unlinking(task, other) == @is_connected(other.node) }
   claim if succeeds {
     @sent_just(result.signals, task, other, :unlink(@awaited_ack(task, other) else 0))
@@ -272,6 +289,11 @@ pub fn Node.unlink(edit self, task: TaskId, other: TaskId) -> Effects<R> fails R
     every a: TaskId, b: TaskId {
       @is_linked(a, b) == ((old self).is_linked(a, b) and not is_pair(a, b, task, other))
     }
+  }
+
+  // No other unlink on this connection has the same number, since no other signal has.
+  claim if succeeds {
+    result.signals.all(signal => @awaited_ack(task, other) == signal.sequence)
   }
 
   @check_running(task)
@@ -292,6 +314,7 @@ pub fn Node.monitor(edit self, watcher: TaskId, target: TaskId) -> (Monitor, Eff
     fails Refusal {
   claim fails == not (old self).is_running(watcher)
   claim if succeeds { result.1.stops.is_empty() and result.1.released.is_empty() }
+  claim if succeeds { @peers.has_numbered(old @peers, result.1.signals) }
   claim if succeeds and (old self).is_valid() {
     (made, out) = result
     made.watcher == watcher
@@ -350,6 +373,7 @@ pub fn Node.demonitor(edit self, monitor: Monitor) -> Effects<R> fails Refusal {
   }
 
   claim if succeeds { result.released.is_empty() }
+  claim if succeeds { @peers.has_numbered(old @peers, result.signals) }
   claim if succeeds {
     removal: Body<R>? = if (old self).is_pending(monitor) {
       :demonitor(monitor.number)

@@ -6,6 +6,7 @@ part of links
 // survivors. All the stops are decided first, so that no notice goes to a task that's stopped.
 fn Node.end(edit self, take ended: List<TaskId>, reason: Reason<R>) -> Effects<R> {
   claim @only_lost(old self) and @peers.is_like(old @peers)
+  claim @peers.has_numbered(old @peers, result.signals)
   claim @stopped_once(old self, result.stops, none) and leads_back(result.stops, old ended)
   claim @fired_once(old self, result.notices) and @is_addressed(result, reason)
   claim if reason is :normal { @stopped_nobody(old self, result.stops) }
@@ -28,6 +29,7 @@ fn Node.end(edit self, take ended: List<TaskId>, reason: Reason<R>) -> Effects<R
   spec stops = out.stops
   for at, task in ended {
     invariant @has_cleared(before, ended[..at], out.released) and identical(out.stops, stops)
+    invariant @peers.has_numbered(before.peers, out.signals)
     invariant @fired_once(before, out.notices) and @is_addressed(out, reason)
     invariant if ended.all(each => not @is_running(each)) { @warned_once(before, out.notices) }
     invariant if is_ready { @has_added_news(before, [], out.signals, reason) }
@@ -83,10 +85,20 @@ fn Node.spread(edit self, edit ended: List<TaskId>, reason: Reason<R>) -> List<S
 // Removes an ended task's links, and tells each partner that traps exits or is on another node.
 fn Node.break_links(edit self, ended: TaskId, reason: Reason<R>, edit out: Effects<R>) {
   claim @has_broken(old self, ended, (old @links).partners_of(ended), old out, out, reason)
+  claim if (old self).can_report(ended) {
+    @has_added_news(old self, (old out).signals, out.signals, reason)
+  }
+
+  claim @peers.has_numbered_on(old @peers, (old out).signals, out.signals)
 
   partners = @links.partners_of(ended)
   for at, partner in partners {
     invariant @has_broken(old self, ended, partners[..at], old out, out, reason)
+    invariant if (old self).can_report(ended) {
+      @has_added_news(old self, (old out).signals, out.signals, reason)
+    }
+
+    invariant @peers.has_numbered_on(old @peers, (old out).signals, out.signals)
 
     @links.remove(ended, partner)
     if @traps_exits(partner) {
@@ -99,11 +111,21 @@ fn Node.break_links(edit self, ended: TaskId, reason: Reason<R>, edit out: Effec
 
 // Fires the monitors that watch an ended task, and removes the ones that it made.
 fn Node.settle_monitors(edit self, ended: TaskId, reason: Reason<R>, edit out: Effects<R>) {
-  claim @has_settled(old self, ended, (old @monitors).involving(ended), old out, out, reason)
+  claim @has_settled(old self, (old @monitors).involving(ended), old out, out, reason)
+  claim if (old self).can_report(ended) {
+    @has_added_news(old self, (old out).signals, out.signals, reason)
+  }
+
+  claim @peers.has_numbered_on(old @peers, (old out).signals, out.signals)
 
   monitors = @monitors.involving(ended)
   for at, monitor in monitors {
-    invariant @has_settled(old self, ended, monitors[..at], old out, out, reason)
+    invariant @has_settled(old self, monitors[..at], old out, out, reason)
+    invariant if (old self).can_report(ended) {
+      @has_added_news(old self, (old out).signals, out.signals, reason)
+    }
+
+    invariant @peers.has_numbered_on(old @peers, (old out).signals, out.signals)
 
     @monitors.remove(monitor)
     if @is_running(monitor.watcher) {

@@ -57,13 +57,13 @@ pub fn Peers.send<R: Copy + Owned>(
   take body: Body<R>,
   edit out: List<Signal<R>>,
 ) {
-  claim @is_like(old self)
+  claim @is_like(old self) and @has_numbered_on(old self, old out, out)
   claim if @is_connected(to.node) {
     sent = Signal {
       from,
       to,
       connection: @last_connection(to.node),
-      sequence: @connections[to.node].sent,
+      sequence: @sent_on(to.node, @last_connection(to.node)),
       body: old body,
     }
 
@@ -129,6 +129,46 @@ pub fn Peers.finish_unlink(edit self, local: TaskId, remote: TaskId, number: Int
 // Returns how many signals have been taken from the open connection to a peer.
 pub spec fn Peers.received_from(self, peer: NodeId) -> Int {
   @connections.get(peer)?.received else 0
+}
+
+// Returns how many signals have been sent on a connection, or 0 if it isn't open.
+pub spec fn Peers.sent_on(self, peer: NodeId, connection: Int) -> Int {
+  if connection == @last_connection(peer) { @connections.get(peer)?.sent else 0 } else { 0 }
+}
+
+// Whether these are the signals sent since `before`. Each is on its peer's open connection, and
+// their numbers go on from that connection's earlier ones, with no gap and no repeat.
+pub spec fn Peers.has_numbered<R: Copy + Owned>(self, before: Peers, signals: [Signal<R>]) -> Bool {
+  opaque
+  (every peer: NodeId {
+    connection = @last_connection(peer)
+    if @is_connected(peer) {
+      @sent_on(peer, connection) == before.sent_on(peer, connection) + count_for(signals, peer)
+    }
+  })
+    and every at, signal in signals {
+      peer = signal.to.node
+      @is_connected(peer)
+        and signal.connection == @last_connection(peer)
+        and signal.sequence
+          == before.sent_on(peer, signal.connection) + count_for(signals[..at], peer) + 1
+    }
+}
+
+pub spec fn count_for<R: Copy + Owned>(signals: [Signal<R>], peer: NodeId) -> Int {
+  signals.count(signal => signal.to.node == peer)
+}
+
+// Whether adding to a list of signals has kept them properly numbered.
+pub spec fn Peers.has_numbered_on<R: Copy + Owned>(
+  self,
+  before: Peers,
+  was: [Signal<R>],
+  signals: [Signal<R>],
+) -> Bool {
+  every start: Peers {
+    if before.has_numbered(start, was) { @has_numbered(start, signals) }
+  }
 }
 
 pub spec fn Peers.has_same_connections(self, other: Peers) -> Bool {

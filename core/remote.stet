@@ -20,6 +20,7 @@ pub fn Node.connect(edit self, peer: NodeId, connection: Int) -> Effects<R> fail
   claim @has_kept_other_connections(old self, peer)
   claim if succeeds { @stopped_once(old self, result.stops, none) }
   claim if succeeds { @fired_once(old self, result.notices) }
+  claim if succeeds { @peers.has_numbered(old @peers, result.signals) }
   claim if succeeds {
     @is_addressed(result, :no_connection) and leads_back_to(result.stops, peer)
   }
@@ -65,6 +66,7 @@ pub fn Node.disconnect(edit self, peer: NodeId, connection: Int) -> Effects<R> {
   }
 
   claim @stopped_once(old self, result.stops, none) and @fired_once(old self, result.notices)
+  claim @peers.has_numbered(old @peers, result.signals)
   claim @is_addressed(result, :no_connection) and leads_back_to(result.stops, peer)
   claim if (old self).is_valid() { @kept_live_monitors(old self) and @kept_live_links(old self) }
   claim if (old self).is_valid() { @left_no_orphans(old self) }
@@ -95,6 +97,7 @@ pub fn Node.receive(edit self, signal: Signal<R>) -> Effects<R> fails Refusal {
     @peers.received_from(peer) == (old @peers).received_from(peer) + taken
   }
 
+  claim if succeeds { @peers.has_numbered(old @peers, result.signals) }
   claim if succeeds and is_late { identical(self, old self) and result.is_empty() }
   claim if succeeds and is_handled { @stopped_once(old self, result.stops, none) }
   claim if succeeds and is_handled { @fired_once(old self, result.notices) }
@@ -164,7 +167,7 @@ fn Node.handle(edit self, local: TaskId, remote: TaskId, body: Body<R>) -> Effec
   claim @ignored_old_link(old self, local, remote, body, result)
   claim if not is_fatal(body) { @stopped_nobody(old self, result.stops) }
   claim @peers.has_same_connections(old @peers) and @peers.has_received_same(old @peers)
-  claim @only_lost_tasks(old self)
+  claim @only_lost_tasks(old self) and @peers.has_numbered(old @peers, result.signals)
 
   var out = Effects<R> {}
   match body {
@@ -224,6 +227,7 @@ fn Node.handle_exit(edit self, local: TaskId, remote: TaskId, reason: Reason<R>)
   claim if (old self).is_valid() { @took_exit(old self, local, remote, reason, result) }
   claim if reason is :normal { @stopped_nobody(old self, result.stops) }
   claim @peers.is_like(old @peers) and @only_lost_tasks(old self)
+  claim @peers.has_numbered(old @peers, result.signals)
 
   @links.remove(local, remote)
   if @traps_exits(local) {

@@ -95,7 +95,6 @@ spec fn Node.has_broken(
 ) -> Bool {
   identical(self, Node { ..before, links: @links, peers: @peers })
     and @has_only_told(before, was, out, reason)
-    and (if before.can_report(ended) { @has_added_news(before, was.signals, out.signals, reason) })
     and (every m: Monitor { firings(out.notices, m) == firings(was.notices, m) })
     and every a: TaskId, b: TaskId {
       is_broken = (a == ended and done.has(b)) or (b == ended and done.has(a))
@@ -108,7 +107,6 @@ spec fn Node.has_broken(
 spec fn Node.has_settled(
   self,
   before: Node<R>,
-  ended: TaskId,
   done: [Monitor],
   was: Effects<R>,
   out: Effects<R>,
@@ -116,7 +114,6 @@ spec fn Node.has_settled(
 ) -> Bool {
   identical(self, Node { ..before, monitors: @monitors, peers: @peers })
     and @has_only_told(before, was, out, reason)
-    and (if before.can_report(ended) { @has_added_news(before, was.signals, out.signals, reason) })
     and (every a: TaskId, b: TaskId { warnings(out.notices, a, b) == warnings(was.notices, a, b) })
     and every m: Monitor {
       added = if done.has(m) and @is_running(m.watcher) { 1 } else { 0 }
