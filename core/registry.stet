@@ -38,6 +38,9 @@ pub fn Registry.remove(edit self, name: Text) -> TaskId? {
 
 pub fn Registry.names_of(self, task: TaskId) -> List<Text> {
   claim every name: Text { result.has(name) == (@owner(name) == task) }
+  claim every i in 0..result.size {
+    every j in 0..i { result[i] != result[j] }
+  }
 
   @by_task.values_of(task)
 }

@@ -15,12 +15,19 @@ pub spec fn Node.why_unreachable(self, task: TaskId) -> Reason<R> {
 // It says that no link, monitor or name outlives its task or its connection.
 pub spec fn Node.is_valid(self) -> Bool { @has_valid_ids() and @is_tidy_except([]) }
 
-// No id that's in use will be given out again, and a node isn't its own peer.
+// No id that's in use will be given out again, and a node isn't its own peer. Each link and monitor
+// has a task of this node at one end at least.
 spec fn Node.has_valid_ids(self) -> Bool {
   @tasks_spawned >= 0
     and not @is_connected(@id)
     and (every task: TaskId {
       if @is_running(task) { @has_spawned(task) }
+    })
+    and (every a: TaskId, b: TaskId {
+      if @is_linked(a, b) { a.node == @id or b.node == @id }
+    })
+    and (every m: Monitor {
+      if @is_pending(m) { m.watcher.node == @id or m.target.node == @id }
     })
     and every m: Monitor {
       if @is_pending(m) and m.watcher.node == @id { m.number <= @monitors_made }
@@ -208,13 +215,15 @@ pub spec fn Node.took_exit(
     and if reason is not :normal { @left_no_orphans(before) }
 }
 
-// The names of the tasks that ended are free, and are the ones listed. The others are as they were.
+// The names of the tasks that ended are free, and are listed once each. The others are as they
+// were.
 pub spec fn Node.released_names(self, before: Node<R>, released: [Released]) -> Bool {
   (every name: Text, t: TaskId {
     (@find(name) == t) == (before.find(name) == t and @is_running(t))
   })
     and every r: Released {
-      released.has(r) == (before.find(r.name) == r.task and not @is_running(r.task))
+      released.count_of(r)
+        == if before.find(r.name) == r.task and not @is_running(r.task) { 1 } else { 0 }
     }
 }
 

@@ -80,7 +80,7 @@ spec fn Node.has_cleared(self, before: Node<R>, done: [TaskId], released: [Relea
       (@find(name) == t) == (before.find(name) == t and not done.has(t))
     })
     and every r: Released {
-      released.has(r) == (before.find(r.name) == r.task and done.has(r.task))
+      released.count_of(r) == if before.find(r.name) == r.task and done.has(r.task) { 1 } else { 0 }
     }
 }
 
@@ -169,7 +169,8 @@ spec fn Node.has_released(
       @find(name) == if done.has(name) { none } else { before.find(name) }
     })
     and every r: Released {
-      released.has(r) == (was.has(r) or (r.task == ended and done.has(r.name)))
+      added = if r.task == ended and done.has(r.name) { 1 } else { 0 }
+      released.count_of(r) == was.count_of(r) + added
     }
 }
 
