@@ -11,6 +11,16 @@ pub spec fn Node.why_unreachable(self, task: TaskId) -> Reason<R> {
   if task.node == @id { :no_task } else { :no_connection }
 }
 
+// Whether a task was spawned on this node, and is no longer running.
+pub spec fn Node.has_ended(self, task: TaskId) -> Bool {
+  @has_spawned(task) and not @is_running(task)
+}
+
+// Whether this node has already given out a monitor's number.
+pub spec fn Node.has_made(self, monitor: Monitor) -> Bool {
+  monitor.watcher.node == @id and monitor.number <= @monitors_made
+}
+
 // This is true of a new Node, and every method keeps it, so it's true of each Node that a user has.
 // It says that no link, monitor or name outlives its task or its connection.
 pub spec fn Node.is_valid(self) -> Bool { @has_valid_ids() and @is_tidy_except([]) }

@@ -1,0 +1,198 @@
+// Laws about whole runs of calls. Each is a function that makes the real calls, and is only here
+// for its proof. The package's users can't import this file.
+
+import ./core/link_table { is_pair }
+import ./links { Effects, Monitor, Node, NodeId, Reason, Signal, TaskId, firings, warnings }
+
+// Everything that can happen to a node. The signal may be any at all, however wrong its sender is.
+pub type Call =
+  | spawn(Bool)
+  | set_traps_exits(TaskId, Bool)
+  | exit(TaskId, Reason<Text>)
+  | link(TaskId, TaskId)
+  | unlink(TaskId, TaskId)
+  | monitor(TaskId, TaskId)
+  | demonitor(Monitor)
+  | register(TaskId, Text)
+  | unregister(Text)
+  | connect(NodeId, Int)
+  | disconnect(NodeId, Int)
+  | receive(Signal<Text>)
+
+// Makes a call. One that's refused has no effects.
+fn apply(edit node: Node<Text>, call: Call) -> Effects<Text> {
+  proved require node.is_valid()
+  claim node.is_valid() and node.id == old node.id
+  claim every task: TaskId {
+    if (old node).has_ended(task) { node.has_ended(task) }
+  }
+
+  claim every m: Monitor {
+    if (old node).has_made(m) {
+      is_over = (old node).is_pending(m) and not node.is_pending(m)
+      is_removal = call.removes(m)
+      fires = is_over and node.is_running(m.watcher) and not is_removal
+      node.has_made(m)
+        and (if node.is_pending(m) { (old node).is_pending(m) and not is_removal })
+        and firings(result.notices, m) == if fires { 1 } else { 0 }
+    }
+  }
+
+  claim every a: TaskId, b: TaskId {
+    if not (old node).is_linked(a, b) and not call.asks_to_link(a, b) {
+      not node.is_linked(a, b) and not affects(result, a, b)
+    }
+  }
+
+  claim every a: TaskId, b: TaskId {
+    if (old node).awaited_ack(a, b) is some(number) and not call.ends_wait(a, b, number) {
+      node.awaited_ack(a, b) == number and not affects(result, a, b)
+    }
+  }
+
+  var out = Effects<Text> {}
+  {
+    match call {
+      :spawn(traps_exits) => _ = node.spawn(traps_exits)
+      :set_traps_exits(task, traps_exits) => node.set_traps_exits(task, traps_exits)
+      :exit(task, reason) => out = node.exit(task, reason)
+      :link(task, other) => out = node.link(task, other)
+      :unlink(task, other) => out = node.unlink(task, other)
+      :monitor(watcher, target) => out = node.monitor(watcher, target).1
+      :demonitor(monitor) => out = node.demonitor(monitor)
+      :register(task, name) => node.register(task, name)
+      :unregister(name) => node.unregister(name)
+      :connect(peer, connection) => out = node.connect(peer, connection)
+      :disconnect(peer, connection) => out = node.disconnect(peer, connection)
+      :receive(signal) => {
+        out = node.receive(signal)
+        prove every a: TaskId, b: TaskId {
+          if (old node).awaited_ack(a, b) is not none { not affects(out, a, b) }
+        } by {
+          prove node.is_connected(b.node) and not (old node).is_running(b)
+          prove not out.stops.any(stop => stop.task == b)
+          prove not out.stops.any(stop => stop.task == a and stop.cause == b) by {
+            cases signal.body is :exit(_) and (old node).has_firm_link(signal.to, signal.from)
+          }
+
+          prove warnings(out.notices, a, b) == 0 by {
+            cases signal.body is :exit(_) and (old node).has_firm_link(signal.to, signal.from)
+          }
+
+          cases signal.body is :exit(_) and (old node).has_firm_link(signal.to, signal.from)
+        }
+      }
+    }
+  } catch _ {}
+
+  out
+}
+
+// Makes a monitor and then any calls, and returns how often it fired. That's never twice. If its
+// watcher lives and doesn't remove it, then it has fired, or else its target may still be running.
+pub fn watch(
+  edit node: Node<Text>,
+  watcher: TaskId,
+  target: TaskId,
+  calls: [Call],
+) -> (Monitor, Int) {
+  proved require node.is_valid() and node.is_running(watcher)
+  claim succeeds and 0 <= result.1 <= 1
+  claim if succeeds and node.is_running(watcher) and not calls.any(call => call.removes(result.0)) {
+    result.1 == 1 or (node.is_pending(result.0) and node.is_reachable(target))
+  }
+
+  (monitor, first) = node.monitor(watcher, target)
+  var fired = first.notices.count(notice => notice.kind == :down(monitor))
+  for at, call in calls {
+    invariant node.is_valid() and node.has_made(monitor)
+    invariant node.is_running(watcher) or node.has_ended(watcher)
+    invariant if node.is_pending(monitor) { fired == 0 } else { 0 <= fired <= 1 }
+    invariant if node.is_running(watcher) and not calls[..at].any(each => each.removes(monitor)) {
+      fired == 1 or node.is_pending(monitor)
+    }
+
+    fired += apply(edit node, call).notices.count(notice => notice.kind == :down(monitor))
+  }
+
+  (monitor, fired)
+}
+
+fn Call.removes(self, monitor: Monitor) -> Bool {
+  self is :demonitor(removed) and removed == monitor
+}
+
+// Whether a task is stopped or told because of a link to another.
+spec fn affects(out: Effects<Text>, task: TaskId, other: TaskId) -> Bool {
+  out.stops.any(stop => stop.task == task and stop.cause == other)
+    or out.notices.any(
+      notice => notice.to == task and notice.about == other and notice.kind is not :down(_)
+    )
+}
+
+// Unlinks, and then makes any calls but a new request for that link. The link never affects the
+// task.
+pub fn unlink_for_good(
+  edit node: Node<Text>,
+  task: TaskId,
+  other: TaskId,
+  calls: [Call],
+) -> List<Effects<Text>> {
+  proved require node.is_valid() and node.is_running(task)
+  proved require not calls.any(call => call.asks_to_link(task, other))
+  claim succeeds and result.all(out => not affects(out, task, other))
+
+  _ = node.unlink(task, other)
+  var outs = List<Effects<Text>>()
+  for call in calls {
+    invariant node.is_valid() and not node.is_linked(task, other)
+    invariant outs.all(out => not affects(out, task, other))
+
+    outs.push(apply(edit node, call))
+  }
+
+  outs
+}
+
+spec fn Call.asks_to_link(self, a: TaskId, b: TaskId) -> Bool {
+  match self {
+    :link(task, other) => is_pair(task, other, a, b)
+    :receive(signal) => signal.body is :link and is_pair(signal.from, signal.to, a, b)
+    else => false
+  }
+}
+
+// Unlinks from a remote task, and then makes any calls while the unlink is unanswered. No link to
+// that task affects this one, even if either links again, or an earlier unlink is acknowledged.
+pub fn unlink_and_wait(
+  edit node: Node<Text>,
+  task: TaskId,
+  other: TaskId,
+  calls: [Call],
+) -> List<Effects<Text>> {
+  proved require node.is_valid() and node.is_running(task) and node.is_connected(other.node)
+  claim succeeds and result.all(out => not affects(out, task, other))
+
+  request = node.unlink(task, other).signals[0]
+  var outs = List<Effects<Text>>()
+  for call in calls {
+    invariant node.is_valid() and node.awaited_ack(task, other) == request.sequence
+    invariant outs.all(out => not affects(out, task, other))
+
+    if call.ends_wait(task, other, request.sequence) { break }
+    outs.push(apply(edit node, call))
+  }
+
+  outs
+}
+
+// Whether a call answers this unlink, replaces it with a newer one or is about its connection.
+fn Call.ends_wait(self, task: TaskId, other: TaskId, number: Int) -> Bool {
+  match self {
+    :receive(signal) =>
+      signal.from == other and signal.to == task and signal.body == :unlink_ack(number)
+    :unlink(a, b) => a == task and b == other
+    :connect(peer, _) | :disconnect(peer, _) => peer == other.node
+    else => false
+  }
+}
