@@ -1,8 +1,13 @@
 // Laws about whole runs of calls. Each is a function that makes the real calls, and is only here
 // for its proof. The package's users can't import this file.
 
+part proofs/two_nodes
+
+import ./core/peers { count_for }
 import ./core/link_table { is_pair }
-import ./links { Effects, Monitor, Node, NodeId, Reason, Signal, TaskId, firings, warnings }
+import ./links {
+  Effects, Monitor, Node, NodeId, Reason, Signal, TaskId, Body, firings, says, sendings, warnings,
+}
 
 // Everything that can happen to a node. The signal may be any at all, however wrong its sender is.
 pub type Call =
@@ -50,22 +55,68 @@ fn apply(edit node: Node<Text>, call: Call) -> Effects<Text> {
     }
   }
 
+  claim every peer: NodeId {
+    if (old node).is_connected(peer) and not call.is_about(peer) {
+      kept_connection(old node, node, peer, result.signals)
+    }
+  }
+
+  claim every peer: NodeId {
+    if not call.is_about(peer) {
+      is_taken = call is :receive(signal)
+        and signal.to.node == node.id
+        and signal.from.node == peer
+        and (old node).is_next(signal)
+      node.signals_taken(peer) == (old node).signals_taken(peer) + if is_taken { 1 } else { 0 }
+    }
+  }
+
+  claim every signal in result.signals { signal.from.node == node.id }
+  claim every m: Monitor {
+    if m.watcher.node == node.id
+        and (old node).is_connected(m.target.node)
+        and not call.is_about(m.target.node) {
+      acted_as_watcher(old node, node, call, result.signals, m)
+    }
+  }
+
+  claim every m: Monitor {
+    if m.target.node == node.id
+        and (old node).is_connected(m.watcher.node)
+        and not call.is_about(m.watcher.node) {
+      acted_as_target(old node, node, call, result.signals, m)
+    }
+  }
+
   var out = Effects<Text> {}
   {
     match call {
       :spawn(traps_exits) => _ = node.spawn(traps_exits)
       :set_traps_exits(task, traps_exits) => node.set_traps_exits(task, traps_exits)
-      :exit(task, reason) => out = node.exit(task, reason)
+      :exit(task, reason) => {
+        out = node.exit(task, reason)
+        proof read_news(old node, node, out.signals, reason, none)
+      }
       :link(task, other) => out = node.link(task, other)
       :unlink(task, other) => out = node.unlink(task, other)
       :monitor(watcher, target) => out = node.monitor(watcher, target).1
       :demonitor(monitor) => out = node.demonitor(monitor)
       :register(task, name) => node.register(task, name)
       :unregister(name) => node.unregister(name)
-      :connect(peer, connection) => out = node.connect(peer, connection)
-      :disconnect(peer, connection) => out = node.disconnect(peer, connection)
+      :connect(peer, connection) => {
+        out = node.connect(peer, connection)
+        proof read_news(old node, node, out.signals, :no_connection, none)
+      }
+      :disconnect(peer, connection) => {
+        out = node.disconnect(peer, connection)
+        proof read_news(old node, node, out.signals, :no_connection, none)
+      }
       :receive(signal) => {
         out = node.receive(signal)
+        proof if signal.body is :exit(reason) {
+          read_news(old node, node, out.signals, reason, (signal.to, signal.from))
+        }
+
         prove every a: TaskId, b: TaskId {
           if (old node).awaited_ack(a, b) is not none { not affects(out, a, b) }
         } by {
@@ -192,7 +243,45 @@ fn Call.ends_wait(self, task: TaskId, other: TaskId, number: Int) -> Bool {
     :receive(signal) =>
       signal.from == other and signal.to == task and signal.body == :unlink_ack(number)
     :unlink(a, b) => a == task and b == other
-    :connect(peer, _) | :disconnect(peer, _) => peer == other.node
-    else => false
+    else => @is_about(other.node)
   }
+}
+
+// Whether a call makes or loses a connection to this peer.
+fn Call.is_about(self, peer: NodeId) -> Bool {
+  self is :connect(given, _) | :disconnect(given, _) and given == peer
+}
+
+// Connects two nodes, and lets anything happen to them while their signals are in flight, short of
+// losing that connection. Once all those have arrived, no monitor is left waiting for a task that
+// has ended.
+pub fn watch_across(
+  edit left: Node<Text>,
+  edit right: Node<Text>,
+  connection: Int,
+  events: [(Bool, Event)],
+) -> Bool {
+  proved require left.is_valid() and right.is_valid() and left.id != right.id
+  proved require connection > max(left.last_connection(right.id), right.last_connection(left.id))
+  claim succeeds
+  claim every m: Monitor {
+    if succeeds and result and left.is_pending(m) and m.target.node == right.id {
+      right.is_running(m.target)
+    }
+  }
+
+  _ = left.connect(right.id, connection)
+  _ = right.connect(left.id, connection)
+  var to_right = List<Signal<Text>>(), to_left = List<Signal<Text>>()
+  for (is_left, event) in events {
+    invariant is_in_step(left, right, to_right, to_left)
+
+    if is_left {
+      act(edit left, right, edit to_right, edit to_left, event)
+    } else {
+      act(edit right, left, edit to_left, edit to_right, event)
+    }
+  }
+
+  to_right.is_empty() and to_left.is_empty()
 }

@@ -45,6 +45,12 @@ fn Node.end(edit self, take ended: List<TaskId>, reason: Reason<R>) -> Effects<R
     @release_names(task, edit out.released)
   }
 
+  prove every signal in out.signals {
+    if is_ready { signal.from.node == @id }
+  } by {
+    prove sendings(out.signals, signal.from, signal.to, signal.body) > 0
+  }
+
   out
 }
 

@@ -3,6 +3,14 @@
 
 part of links
 
+// Returns how many signals have been sent on the open connection to a peer.
+pub spec fn Node.signals_sent(self, peer: NodeId) -> Int {
+  @peers.sent_on(peer, @last_connection(peer))
+}
+
+// Returns how many signals have been taken from it.
+pub spec fn Node.signals_taken(self, peer: NodeId) -> Int { @peers.received_from(peer) }
+
 // Whether just this signal was sent. Nothing is sent if there's no body, or no connection for it.
 pub spec fn Node.sent_just(
   self,
@@ -111,8 +119,8 @@ pub spec fn Node.dropped(self, before: Node<R>, monitor: Monitor) -> Bool {
   before.is_pending(monitor) and not @is_pending(monitor)
 }
 
-// When tasks end, each piece of news is sent once, and nothing else is sent. If an exit came as a
-// signal, `informed` is its link, whose other end already knows.
+// When tasks end, each piece of news is sent once, from a task of this node, and nothing else is
+// sent. If an exit came as a signal, `informed` is its link, whose other end already knows.
 pub spec fn Node.told_peers(
   self,
   before: Node<R>,
@@ -120,9 +128,10 @@ pub spec fn Node.told_peers(
   reason: Reason<R>,
   informed: (TaskId, TaskId)?,
 ) -> Bool {
-  every from: TaskId, to: TaskId, body: Body<R> {
-    is_known = body is :exit(_) and informed == (from, to)
-    sendings(signals, from, to, body)
-      == if @is_news(before, from, to, body, reason) and not is_known { 1 } else { 0 }
-  }
+  (every signal in signals { signal.from.node == @id })
+    and every from: TaskId, to: TaskId, body: Body<R> {
+      is_known = body is :exit(_) and informed == (from, to)
+      sendings(signals, from, to, body)
+        == if @is_news(before, from, to, body, reason) and not is_known { 1 } else { 0 }
+    }
 }
