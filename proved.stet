@@ -1,12 +1,13 @@
 // Laws about whole runs of calls. Each is a function that makes the real calls, and is only here
 // for its proof. The package's users can't import this file.
 
-part proofs/two_nodes
+part proofs/two_nodes, proofs/remote_links
 
 import ./core/peers { count_for }
 import ./core/link_table { is_pair }
 import ./links {
-  Effects, Monitor, Node, NodeId, Reason, Signal, TaskId, Body, firings, says, sendings, warnings,
+  Effects, Monitor, Node, NodeId, Reason, Signal, TaskId, Body, firings, says, sendings, stops_of,
+  warnings,
 }
 
 // Everything that can happen to a node. The signal may be any at all, however wrong its sender is.
@@ -44,14 +45,14 @@ fn apply(edit node: Node<Text>, call: Call) -> Effects<Text> {
   }
 
   claim every a: TaskId, b: TaskId {
-    if not (old node).is_linked(a, b) and not call.asks_to_link(a, b) {
-      not node.is_linked(a, b) and not affects(result, a, b)
-    }
+    if node.is_linked(a, b) { (old node).is_linked(a, b) or call.asks_to_link(a, b) }
+  } by {
+    cases call.ends_link(old node)
   }
 
   claim every a: TaskId, b: TaskId {
     if (old node).awaited_ack(a, b) is some(number) and not call.ends_wait(a, b, number) {
-      node.awaited_ack(a, b) == number and not affects(result, a, b)
+      node.awaited_ack(a, b) == number
     }
   }
 
@@ -78,6 +79,9 @@ fn apply(edit node: Node<Text>, call: Call) -> Effects<Text> {
         and not call.is_about(m.target.node) {
       acted_as_watcher(old node, node, call, result.signals, m)
     }
+  } by {
+    read_news(old node, node, call, result.signals, m)
+    cases call.ends_link(old node)
   }
 
   claim every m: Monitor {
@@ -86,6 +90,36 @@ fn apply(edit node: Node<Text>, call: Call) -> Effects<Text> {
         and not call.is_about(m.watcher.node) {
       acted_as_target(old node, node, call, result.signals, m)
     }
+  } by {
+    read_news(old node, node, call, result.signals, m)
+    cases call.ends_link(old node)
+  }
+
+  claim every a: TaskId, b: TaskId {
+    if a.node == node.id and (old node).is_connected(b.node) and not call.is_about(b.node) {
+      acted_as_partner(old node, node, call, result.signals, a, b)
+    }
+  } by {
+    read_link_news(old node, node, call, result.signals, a, b)
+    cases call.ends_link(old node)
+  }
+
+  claim every a: TaskId, b: TaskId {
+    if is_shielded(old node, call, a, b) { not affects(result, a, b) }
+  } by {
+    prove (old node).is_linked(a, b) == (old node).is_linked(b, a)
+    prove if (old node).is_linked(a, b) {
+      node.is_connected(b.node) and not (old node).is_running(b)
+    }
+
+    prove if (old node).is_linked(a, b) { stops_of(result.stops, b) == 0 }
+    prove if (old node).is_linked(a, b) { not result.stops.any(stop => stop.task == b) }
+    prove not result.stops.any(stop => stop.task == a and stop.cause == b) by {
+      cases call.ends_link(old node)
+    }
+
+    prove warnings(result.notices, a, b) == 0 by { cases call.ends_link(old node) }
+    cases call.ends_link(old node)
   }
 
   var out = Effects<Text> {}
@@ -93,50 +127,34 @@ fn apply(edit node: Node<Text>, call: Call) -> Effects<Text> {
     match call {
       :spawn(traps_exits) => _ = node.spawn(traps_exits)
       :set_traps_exits(task, traps_exits) => node.set_traps_exits(task, traps_exits)
-      :exit(task, reason) => {
-        out = node.exit(task, reason)
-        proof read_news(old node, node, out.signals, reason, none)
-      }
+      :exit(task, reason) => out = node.exit(task, reason)
       :link(task, other) => out = node.link(task, other)
       :unlink(task, other) => out = node.unlink(task, other)
       :monitor(watcher, target) => out = node.monitor(watcher, target).1
       :demonitor(monitor) => out = node.demonitor(monitor)
       :register(task, name) => node.register(task, name)
       :unregister(name) => node.unregister(name)
-      :connect(peer, connection) => {
-        out = node.connect(peer, connection)
-        proof read_news(old node, node, out.signals, :no_connection, none)
-      }
-      :disconnect(peer, connection) => {
-        out = node.disconnect(peer, connection)
-        proof read_news(old node, node, out.signals, :no_connection, none)
-      }
-      :receive(signal) => {
-        out = node.receive(signal)
-        proof if signal.body is :exit(reason) {
-          read_news(old node, node, out.signals, reason, (signal.to, signal.from))
-        }
-
-        prove every a: TaskId, b: TaskId {
-          if (old node).awaited_ack(a, b) is not none { not affects(out, a, b) }
-        } by {
-          prove node.is_connected(b.node) and not (old node).is_running(b)
-          prove not out.stops.any(stop => stop.task == b)
-          prove not out.stops.any(stop => stop.task == a and stop.cause == b) by {
-            cases signal.body is :exit(_) and (old node).has_firm_link(signal.to, signal.from)
-          }
-
-          prove warnings(out.notices, a, b) == 0 by {
-            cases signal.body is :exit(_) and (old node).has_firm_link(signal.to, signal.from)
-          }
-
-          cases signal.body is :exit(_) and (old node).has_firm_link(signal.to, signal.from)
-        }
-      }
+      :connect(peer, connection) => out = node.connect(peer, connection)
+      :disconnect(peer, connection) => out = node.disconnect(peer, connection)
+      :receive(signal) => out = node.receive(signal)
     }
   } catch _ {}
 
   out
+}
+
+// Whether a task has no link to another and isn't asking for one, or else awaits an acknowledgment.
+spec fn is_shielded(node: Node<Text>, call: Call, a: TaskId, b: TaskId) -> Bool {
+  (not node.is_linked(a, b) and not call.asks_to_link(a, b))
+    or (node.awaited_ack(a, b) is not none and not call.is_about(b.node))
+}
+
+// Whether a call is an exit signal that ends a link, which is the only signal that can stop a task.
+spec fn Call.ends_link(self, node: Node<Text>) -> Bool {
+  self is :receive(signal)
+    and node.is_next(signal)
+    and signal.body is :exit(_)
+    and node.has_firm_link(signal.to, signal.from)
 }
 
 // Makes a monitor and then any calls, and returns how often it fired. That's never twice. If its
@@ -254,8 +272,8 @@ fn Call.is_about(self, peer: NodeId) -> Bool {
 
 // Connects two nodes, and lets anything happen to them while their signals are in flight, short of
 // losing that connection. Once all those have arrived, no monitor is left waiting for a task that
-// has ended.
-pub fn watch_across(
+// has ended. Nor is a link, if its tasks never unlinked.
+pub fn run_two_nodes(
   edit left: Node<Text>,
   edit right: Node<Text>,
   connection: Int,
@@ -270,11 +288,36 @@ pub fn watch_across(
     }
   }
 
+  claim every a: TaskId, b: TaskId {
+    is_kept = (old left).is_running(a)
+      and (old right).is_running(b)
+      and not events.any(each => each.1.unlinks(a, b))
+    if succeeds and result and is_kept and left.is_linked(a, b) {
+      right.is_linked(b, a) and right.is_running(b)
+    }
+  }
+
   _ = left.connect(right.id, connection)
   _ = right.connect(left.id, connection)
   var to_right = List<Signal<Text>>(), to_left = List<Signal<Text>>()
-  for (is_left, event) in events {
+  prove is_wire(left, right, to_right) and is_wire(right, left, to_left)
+  prove every m: Monitor {
+    if m.target.node == right.id { not left.is_pending(m) }
+  }
+
+  prove every m: Monitor {
+    if m.target.node == left.id { not right.is_pending(m) }
+  }
+
+  prove is_in_step(left, right, to_right, to_left)
+  for at, (is_left, event) in events {
     invariant is_in_step(left, right, to_right, to_left)
+    invariant every a: TaskId, b: TaskId {
+      is_kept = (old left).is_running(a)
+        and (old right).is_running(b)
+        and not events[..at].any(each => each.1.unlinks(a, b))
+      if is_kept { is_link_in_step(left, right, to_right, to_left, a, b) }
+    }
 
     if is_left {
       act(edit left, right, edit to_right, edit to_left, event)

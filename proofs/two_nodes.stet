@@ -68,32 +68,37 @@ spec fn acted_as_target(
   }
 }
 
+// Returns the reason that tasks end with, if this call ends any.
+spec fn Call.reason(self) -> Reason<Text> {
+  if self is :exit(_, reason) { return reason }
+  if self is :receive(signal) and signal.body is :exit(reason) { reason } else { :no_connection }
+}
+
+// Returns the link whose other end already knows of this call.
+spec fn Call.informed(self) -> (TaskId, TaskId)? {
+  if self is :receive(signal) { (signal.to, signal.from) } else { none }
+}
+
 // Turns what `told_peers` counts into what the signals carry.
 proof fn read_news(
   before: Node<Text>,
   node: Node<Text>,
+  call: Call,
   signals: [Signal<Text>],
-  reason: Reason<Text>,
-  informed: (TaskId, TaskId)?,
+  m: Monitor,
 ) {
-  claim if node.told_peers(before, signals, reason, informed) {
-    every m: Monitor {
-      (if carries(signals, :removal, m) { node.dropped(before, m) })
-        and if node.is_news(before, m.target, m.watcher, :down(m.number, reason), reason) {
-          carries(signals, :down, m)
-        }
-    }
+  spec reason = call.reason()
+  claim if node.told_peers(before, signals, reason, call.informed()) {
+    (if carries(signals, :removal, m) { node.dropped(before, m) })
+      and if node.is_news(before, m.target, m.watcher, :down(m.number, reason), reason) {
+        carries(signals, :down, m)
+      }
   }
 
-  prove every m: Monitor {
-    carries(signals, :removal, m)
-      == (sendings(signals, m.watcher, m.target, :demonitor(m.number)) > 0)
-  }
-
-  prove every m: Monitor {
-    if sendings(signals, m.target, m.watcher, :down(m.number, reason)) > 0 {
-      carries(signals, :down, m)
-    }
+  prove carries(signals, :removal, m)
+    == (sendings(signals, m.watcher, m.target, :demonitor(m.number)) > 0)
+  prove if sendings(signals, m.target, m.watcher, :down(m.number, reason)) > 0 {
+    carries(signals, :down, m)
   }
 }
 
@@ -102,6 +107,10 @@ pub type Event =
   | call(Call)
   // The oldest signal in flight to it arrives.
   | deliver
+
+spec fn Event.unlinks(self, a: TaskId, b: TaskId) -> Bool {
+  self is :call(call) and call.unlinks(a, b)
+}
 
 // Whether these are all the signals in flight from one node to another, in order.
 spec fn is_wire(from: Node<Text>, to: Node<Text>, wire: [Signal<Text>]) -> Bool {
@@ -158,6 +167,11 @@ fn act(
 ) {
   proved require is_in_step(node, peer, outbox, inbox)
   claim is_in_step(node, peer, outbox, inbox)
+  claim every a: TaskId, b: TaskId {
+    if is_link_in_step(old node, peer, old outbox, old inbox, a, b) and not event.unlinks(a, b) {
+      is_link_in_step(node, peer, outbox, inbox, a, b)
+    }
+  }
 
   if event is :call(call) and (call.is_about(peer.id) or call.is_from(peer.id)) { return }
   if event is :deliver and inbox.is_empty() { return }
@@ -175,8 +189,37 @@ fn act(
       == (carries(inbox, topic, m) or (event is :deliver and takes(old node, call, topic, m)))
   }
 
+  prove every a: TaskId, b: TaskId, topic: LinkTopic {
+    carries_link(old inbox, topic, a, b)
+      == (carries_link(inbox, topic, a, b)
+        or (event is :deliver and takes_link(old node, call, topic, a, b)))
+  }
+
   prove is_covered(node, peer, outbox, inbox)
   prove is_covered(peer, node, inbox, outbox)
+  prove every a: TaskId, b: TaskId {
+    if is_link_in_step(old node, peer, old outbox, old inbox, a, b) and not event.unlinks(a, b) {
+      is_link_in_step(node, peer, outbox, inbox, a, b)
+    }
+  } by {
+    prove a.node == node.id and b.node == peer.id
+    prove not call.unlinks(a, b) and not takes_link(old node, call, :removal, b, a)
+    prove acted_as_partner(old node, node, call, sent, a, b)
+    prove every topic: LinkTopic {
+      carries_link(outbox, topic, a, b)
+        == (carries_link(old outbox, topic, a, b) or carries_link(sent, topic, a, b))
+    }
+
+    prove every topic: LinkTopic {
+      takes_link(old node, call, topic, b, a)
+        == (event is :deliver and is_on_link((old inbox)[0], topic, b, a))
+    }
+
+    prove keeps_order(node, peer, outbox, a, b)
+    prove keeps_order(peer, node, inbox, b, a)
+    prove is_link_covered(node, peer, outbox, inbox, a, b)
+    prove is_link_covered(peer, node, inbox, outbox, b, a)
+  }
 }
 
 fn Call.is_from(self, peer: NodeId) -> Bool {

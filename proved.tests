@@ -1,0 +1,40 @@
+// A law that's proved could still be about runs in which nothing happens. These show that it isn't.
+
+import ./tests/helpers { boom, connected_nodes, new_node }
+
+test "a watched task's exit is counted as one firing" {
+  var node = new_node()
+  watcher = node.spawn()
+  target = node.spawn()
+  expect watch(edit node, watcher, target, [:exit(target, boom), :exit(target, boom)]).1 == 1
+}
+
+test "the wait for an unlink lasts through a new link, an old exit and another acknowledgment" {
+  var (left, right) = connected_nodes()
+  a = left.spawn()
+  b = right.spawn()
+  bodies: List<Body<Text>> = [:unlink_ack(0), :exit(boom), :unlink_ack(1), :exit(boom)]
+  var calls: List<Call> = [:link(a, b)]
+  for at, body in bodies {
+    calls.push(:receive(Signal { from: b, to: a, connection: 1, sequence: at + 1, body }))
+  }
+
+  expect unlink_and_wait(edit left, a, b, calls).size == 3
+  expect left.is_running(a) and left.is_linked(a, b)
+}
+
+test "two nodes pass on an exit, and fall quiet only when all has arrived" {
+  var left = new_node(1), right = new_node(2)
+  a = left.spawn()
+  b = right.spawn()
+  events: List<(Bool, Event)> = [
+    (true, :call(:link(a, b))),
+    (false, :deliver),
+    (false, :call(:exit(b, boom))),
+    (true, :deliver),
+  ]
+
+  count = each(3, 4)
+  expect run_two_nodes(edit left, edit right, 1, events[..count]) == (count == 4)
+  expect left.is_running(a) == (count == 3)
+}
