@@ -1,0 +1,138 @@
+// What the laws of proved.stet need to know of a single call, whichever it is.
+
+part of proved
+
+// Makes a call. One that's refused has no effects.
+fn apply(edit node: Node<Text>, call: Call) -> Effects<Text> {
+  proved require node.is_valid()
+  claim node.is_valid() and node.id == old node.id
+  claim every task: TaskId {
+    if (old node).has_ended(task) { node.has_ended(task) }
+  }
+
+  // A monitor fires just as it stops being pending, and is never pending again.
+  claim every m: Monitor {
+    if (old node).has_made(m) {
+      is_over = (old node).is_pending(m) and not node.is_pending(m)
+      is_removal = call.removes(m)
+      fires = is_over and node.is_running(m.watcher) and not is_removal
+      node.has_made(m)
+        and (if node.is_pending(m) { (old node).is_pending(m) and not is_removal })
+        and firings(result.notices, m) == if fires { 1 } else { 0 }
+    }
+  }
+
+  claim every a: TaskId, b: TaskId {
+    if node.is_linked(a, b) { (old node).is_linked(a, b) or call.asks_to_link(a, b) }
+  } by {
+    cases call.ends_link(old node)
+  }
+
+  claim every a: TaskId, b: TaskId {
+    if (old node).awaited_ack(a, b) is some(number) and not call.ends_wait(a, b, number) {
+      node.awaited_ack(a, b) == number
+    }
+  }
+
+  // The rest, apart from the last, are for the law about two nodes.
+  claim every peer: NodeId {
+    if (old node).is_connected(peer) and not call.is_about(peer) {
+      kept_connection(old node, node, peer, result.signals)
+    }
+  }
+
+  claim every peer: NodeId {
+    if not call.is_about(peer) {
+      is_taken = call is :receive(signal)
+        and signal.to.node == node.id
+        and signal.from.node == peer
+        and (old node).is_next(signal)
+      node.signals_taken(peer) == (old node).signals_taken(peer) + if is_taken { 1 } else { 0 }
+    }
+  }
+
+  claim every signal in result.signals { signal.from.node == node.id }
+  claim every m: Monitor {
+    if m.watcher.node == node.id
+        and (old node).is_connected(m.target.node)
+        and not call.is_about(m.target.node) {
+      acted_as_watcher(old node, node, call, result.signals, m)
+    }
+  } by {
+    read_news(old node, node, call, result.signals, m)
+    cases call.ends_link(old node)
+  }
+
+  claim every m: Monitor {
+    if m.target.node == node.id
+        and (old node).is_connected(m.watcher.node)
+        and not call.is_about(m.watcher.node) {
+      acted_as_target(old node, node, call, result.signals, m)
+    }
+  } by {
+    read_news(old node, node, call, result.signals, m)
+    cases call.ends_link(old node)
+  }
+
+  claim every a: TaskId, b: TaskId {
+    if a.node == node.id and (old node).is_connected(b.node) and not call.is_about(b.node) {
+      acted_as_partner(old node, node, call, result.signals, a, b)
+    }
+  } by {
+    read_link_news(old node, node, call, result.signals, a, b)
+    cases call.ends_link(old node)
+  }
+
+  // A link that was removed, or whose unlink is pending, affects nobody.
+  claim every a: TaskId, b: TaskId {
+    if is_shielded(old node, call, a, b) { not affects(result, a, b) }
+  } by {
+    prove (old node).is_linked(a, b) == (old node).is_linked(b, a)
+    prove if (old node).is_linked(a, b) {
+      node.is_connected(b.node) and not (old node).is_running(b)
+    }
+
+    prove if (old node).is_linked(a, b) { stops_of(result.stops, b) == 0 }
+    prove if (old node).is_linked(a, b) { not result.stops.any(stop => stop.task == b) }
+    prove not result.stops.any(stop => stop.task == a and stop.cause == b) by {
+      cases call.ends_link(old node)
+    }
+
+    prove warnings(result.notices, a, b) == 0 by { cases call.ends_link(old node) }
+    cases call.ends_link(old node)
+  }
+
+  var out = Effects<Text> {}
+  {
+    match call {
+      :spawn(traps_exits) => _ = node.spawn(traps_exits)
+      :set_traps_exits(task, traps_exits) => node.set_traps_exits(task, traps_exits)
+      :exit(task, reason) => out = node.exit(task, reason)
+      :link(task, other) => out = node.link(task, other)
+      :unlink(task, other) => out = node.unlink(task, other)
+      :monitor(watcher, target) => out = node.monitor(watcher, target).1
+      :demonitor(monitor) => out = node.demonitor(monitor)
+      :register(task, name) => node.register(task, name)
+      :unregister(name) => node.unregister(name)
+      :connect(peer, connection) => out = node.connect(peer, connection)
+      :disconnect(peer, connection) => out = node.disconnect(peer, connection)
+      :receive(signal) => out = node.receive(signal)
+    }
+  } catch _ {}
+
+  out
+}
+
+// Whether a task has no link to another and isn't asking for one, or else awaits an acknowledgment.
+spec fn is_shielded(node: Node<Text>, call: Call, a: TaskId, b: TaskId) -> Bool {
+  (not node.is_linked(a, b) and not call.asks_to_link(a, b))
+    or (node.awaited_ack(a, b) is not none and not call.is_about(b.node))
+}
+
+// Whether a call is an exit signal that ends a link, which is the only signal that can stop a task.
+spec fn Call.ends_link(self, node: Node<Text>) -> Bool {
+  self is :receive(signal)
+    and node.is_next(signal)
+    and signal.body is :exit(_)
+    and node.has_firm_link(signal.to, signal.from)
+}
