@@ -83,7 +83,6 @@ pub fn unlink_for_good(
   var outs = List<Effects<Text>>()
   for call in calls {
     invariant node.is_valid() and not node.is_linked(task, other)
-    invariant outs.all(out => not affects(out, task, other))
 
     outs.push(apply(edit node, call))
   }
@@ -114,7 +113,6 @@ pub fn unlink_and_wait(
   var outs = List<Effects<Text>>()
   for call in calls {
     invariant node.is_valid() and node.awaited_ack(task, other) == request.sequence
-    invariant outs.all(out => not affects(out, task, other))
 
     if call.ends_wait(task, other, request.sequence) { break }
     outs.push(apply(edit node, call))

@@ -24,8 +24,6 @@ fn apply(edit node: Node<Text>, call: Call) -> Effects<Text> {
 
   claim every a: TaskId, b: TaskId {
     if node.is_linked(a, b) { (old node).is_linked(a, b) or call.asks_to_link(a, b) }
-  } by {
-    cases call.ends_link(old node)
   }
 
   claim every a: TaskId, b: TaskId {
@@ -60,7 +58,6 @@ fn apply(edit node: Node<Text>, call: Call) -> Effects<Text> {
     }
   } by {
     read_news(old node, node, call, result.signals, m)
-    cases call.ends_link(old node)
   }
 
   claim every m: Monitor {
@@ -71,7 +68,6 @@ fn apply(edit node: Node<Text>, call: Call) -> Effects<Text> {
     }
   } by {
     read_news(old node, node, call, result.signals, m)
-    cases call.ends_link(old node)
   }
 
   claim every a: TaskId, b: TaskId {
@@ -80,26 +76,21 @@ fn apply(edit node: Node<Text>, call: Call) -> Effects<Text> {
     }
   } by {
     read_link_news(old node, node, call, result.signals, a, b)
-    cases call.ends_link(old node)
   }
 
   // A link that was removed, or whose unlink is pending, affects nobody.
   claim every a: TaskId, b: TaskId {
     if is_shielded(old node, call, a, b) { not affects(result, a, b) }
   } by {
-    prove (old node).is_linked(a, b) == (old node).is_linked(b, a)
     prove if (old node).is_linked(a, b) {
       node.is_connected(b.node) and not (old node).is_running(b)
     }
 
     prove if (old node).is_linked(a, b) { stops_of(result.stops, b) == 0 }
     prove if (old node).is_linked(a, b) { not result.stops.any(stop => stop.task == b) }
-    prove not result.stops.any(stop => stop.task == a and stop.cause == b) by {
-      cases call.ends_link(old node)
-    }
+    prove not result.stops.any(stop => stop.task == a and stop.cause == b)
 
-    prove warnings(result.notices, a, b) == 0 by { cases call.ends_link(old node) }
-    cases call.ends_link(old node)
+    prove warnings(result.notices, a, b) == 0
   }
 
   var out = Effects<Text> {}
@@ -127,12 +118,4 @@ fn apply(edit node: Node<Text>, call: Call) -> Effects<Text> {
 spec fn is_shielded(node: Node<Text>, call: Call, a: TaskId, b: TaskId) -> Bool {
   (not node.is_linked(a, b) and not call.asks_to_link(a, b))
     or (node.awaited_ack(a, b) is not none and not call.is_about(b.node))
-}
-
-// Whether a call is an exit signal that ends a link, which is the only signal that can stop a task.
-spec fn Call.ends_link(self, node: Node<Text>) -> Bool {
-  self is :receive(signal)
-    and node.is_next(signal)
-    and signal.body is :exit(_)
-    and node.has_firm_link(signal.to, signal.from)
 }

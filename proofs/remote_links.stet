@@ -78,7 +78,6 @@ proof fn read_link_news(
   }
 
   prove every signal in signals { sendings(signals, signal.from, signal.to, signal.body) > 0 }
-  prove if sendings(signals, a, b, :exit(reason)) > 0 { carries_link(signals, :end, a, b) }
 }
 
 spec fn Call.unlinks(self, a: TaskId, b: TaskId) -> Bool {

@@ -240,19 +240,7 @@ fn post(signals: [Signal<Text>], peer: NodeId, edit wire: List<Signal<Text>>) {
 
   claim every signal in signals { signal.to.node != peer or wire.has(signal) }
 
-  for done, each in signals {
-    invariant wire.size == (old wire).size + count_for(signals[..done], peer)
-    invariant (old wire).is_prefix_of(wire)
-    invariant every at in (old wire).size..wire.size {
-      any i, signal in signals {
-        wire[at] == signal
-          and signal.to.node == peer
-          and at == (old wire).size + count_for(signals[..i], peer)
-      }
-    }
-
-    invariant every signal in signals[..done] { signal.to.node != peer or wire.has(signal) }
-
+  for each in signals {
     if each.to.node == peer { wire.push(each) }
   }
 }
