@@ -9,6 +9,15 @@ test "a watched task's exit is counted as one firing" {
   expect watch(edit node, watcher, target, [:exit(target, boom), :exit(target, boom)]).1 == 1
 }
 
+test "a task outlives the crash of one that it has unlinked from" {
+  var node = new_node()
+  a = node.spawn()
+  b = node.spawn()
+  _ = node.link(a, b)
+  expect unlink_for_good(edit node, a, b, [:exit(b, boom)]).size == 1
+  expect node.is_running(a) and not node.is_running(b)
+}
+
 test "the wait for an unlink lasts through a new link, an old exit and another acknowledgment" {
   var (left, right) = connected_nodes()
   a = left.spawn()
