@@ -16,7 +16,7 @@
 4. An abnormal exit or a lost connection reaches every linked task: it stops those that don't trap
    exits, and tells those that do. No other task is stopped, and none is stopped twice.
 5. A name belongs to one running task at most, and is released when that task ends.
-6. A signal from a connection that was lost changes nothing.
+6. A signal that's a repeat, or is from a connection that was lost, changes nothing.
 
 ## Other rules
 - A task that a link stops ends with the same reason as the task that caused it.

@@ -73,34 +73,59 @@ A call's time is proportional to the tasks, links, monitors and names that it af
 record of an ended task, and one number for each former peer.
 
 ## What's proved
-These are about one node, whatever calls it's given and whatever signals its peers send. They're
-checked with Text as the type of reasons.
+Everything here is checked with Text as the type of reasons, and is about calls that return.
+
+**On one node,** whatever calls it's given and whatever signals its peers send:
 - **Monitors.** While its watcher runs, a monitor that isn't removed fires exactly once: when its
   target ends here, its target's node says that it ended, or that node's connection is lost. If the
   node already knows that the target is gone or unreachable, it fires at once. A removed monitor
   never fires.
 - **Normal exits.** A normal exit stops no other task, whether it's reported or arrives as a signal.
-  Nor does making a link.
-- **Unlinking.** `unlink` removes the link, and an exit that then arrives for it stops nobody and
-  tells nobody. While the unlink is pending, a late request from the other task doesn't restore it.
+  Nor does making a link. A link to a task that's known to be gone or unreachable gives one
+  `:link_failed` notice, and so does a link that the other node turns down.
+- **Unlinking.** `unlink` removes the link, and until a new one is asked for, the other task can't
+  stop or tell this one through a link. An unlink from another node's task stays pending until its
+  own acknowledgment arrives, a newer unlink replaces it or the connection is lost. Meanwhile an exit
+  from that task stops nobody and tells nobody, even if the two have linked again, and a late request
+  doesn't restore the link unless this task has linked again itself.
 - **Stops.** Each task that's stopped is listed once, didn't trap exits, and was linked to the task
-  that's given as its cause.
-- **Spreading.** After an abnormal `exit` or a `disconnect`, each task here that lost a link is
-  stopped, unless it traps exits, and then it's told once. The names that are released are exactly
-  those of the tasks that ended.
-- **Leftovers.** No link, monitor or name outlives its task or its connection. A signal from a lost
-  connection changes nothing, and neither does a refused call.
+  that's given as its cause. The causes lead back to the task that ended or the peer that was lost.
+  A task that has ended never runs again.
+- **Spreading.** After an abnormal exit, reported or received, a `disconnect`, or a `connect` that
+  replaces a connection, each task here that lost a link is stopped, unless it traps exits, and then
+  it's told once. A task that traps exits is told of a normal exit too. The stops and notices give
+  the reason that started it.
+- **Names.** A name has one owner at most. The names that are released are exactly those of the tasks
+  that ended, once each.
+- **Signals sent.** Each call sends exactly the signals that it owes. Another node is told once of
+  each link and monitor that a task's end breaks. A monitor of a task that's gone is answered, as is
+  each unlink, and a link to a task that's gone unless that task's unlink is on its way. A
+  connection's signals are numbered with no gap and no repeat.
+- **Signals received.** They're taken once each, in order. A repeat or a signal from a lost
+  connection changes nothing, and one that skips ahead is refused.
+- **Nothing else changes.** Each call leaves alone the tasks, trapping, links, monitors, names and
+  connections that it isn't about, and a refused call changes nothing. No link, monitor or name
+  outlives its task or its connection.
+
+**Between two nodes,** however their calls and signals interleave, while their connection stays open
+and delivers in order (`run_two_nodes` in [proved.stet](proved.stet)). Once nothing is in flight
+between them:
+- No monitor is still waiting for a task of the other node that has ended, even if that task was gone
+  before the monitor was made.
+- If one end has a link then so has the other, and so no task is still linked to one that has ended.
+  This is only proved of two tasks that were running when the connection was made, and that haven't
+  unlinked from each other since.
 
 ## What's only tested
-- That a node sends the right signals, and so that the rules hold from one node to another. That
-  includes how long an unlink stays pending, and both ends agreeing on a link. The tests compare
-  three nodes with a plain model, run random races with failing connections, and try every
-  interleaving of up to six links, unlinks and crashes by two tasks.
-- Telling a peer's next signal from a repeat or an early one. What's proved of a signal's effects is
-  for one that's taken to be next.
-- The `:link_failed` notices, and the rest of what `receive` and a `connect` that replaces a
-  connection return: how far an exit spreads, the notices' contents and the released names.
-- The order of notices, the encodings, and speed. test/scale.stet runs chains and hubs of 500,000
-  tasks, at a few microseconds a task.
+- That both ends agree on a link after an unlink, and that all news of the old link has arrived by
+  the time that the unlink is acknowledged. One test tries every interleaving of up to six links,
+  unlinks and crashes by two tasks.
+- The other rules from node to node: links of tasks that are spawned after the connection is made,
+  an exit that spreads over three nodes, and a connection that only one end knows is lost. The tests
+  compare three nodes with a plain model, and run random races with failing connections, repeated and
+  early signals, names, and changes of trapping.
+- Which `Refusal` a refused call gives, the order of notices, the encodings, and speed.
+  test/scale.stet runs chains and hubs of 500,000 tasks, at a few microseconds a task.
 
-Overflow of the 64-bit counters is checked at run time.
+Overflow of the 64-bit counters is checked at run time. Nothing checks that your runtime does its
+part, such as giving each start of a node a new id.
