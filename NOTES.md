@@ -7,6 +7,11 @@
   ended task forever. So a link that can't be made never stops anyone: the caller gets a
   `link_failed` notice, whether or not it traps exits. A runtime that wants Erlang's rule can answer
   that notice by reporting the caller's exit.
+- **Should `unlink` cancel a link that's asked for on a connection that this node hasn't reported
+  yet?** It doesn't, so that link can still stop the task that unlinked. Neither node can tell such a
+  request from one made long after the unlink. Canceling both would mean keeping unlinks for peers
+  that may never return, and dropping links that tasks make as they reconnect. A runtime can close the
+  gap by holding back its calls of `link` until both ends have reported the connection.
 
 ## Rules that must always hold
 1. Every monitor that isn't removed fires exactly once when its target ends, even if the target was
@@ -22,8 +27,9 @@
 - A task that a link stops ends with the same reason as the task that caused it.
 - Two tasks have one link at most, so one `unlink` by either removes it. Linking a task to itself does
   nothing.
-- `unlink` also cancels a link that the other task has asked for, but that hasn't arrived. If one
-  task links while the other unlinks, either may win, and both nodes end up agreeing.
+- `unlink` also cancels a link that the other task has asked for on the connection that's open here,
+  but that hasn't arrived. If one task links while the other unlinks, either may win, and both nodes
+  end up agreeing.
 - If a task unlinks and links again, an exit that was sent for the old link is ignored, and the new
   link fails with `no_task`.
 - A lost connection is abnormal even if a normal exit was in flight on it, since the node can't know.

@@ -39,9 +39,25 @@ pub fn Cluster.apply(edit self, effects: Effects<Text>) {
 pub fn Cluster.take_effects(edit self) -> Effects<Text> { replace(edit @effects, Effects {}) }
 
 pub fn Cluster.connect(edit self, a: NodeId, b: NodeId) {
-  connection = max(@node(a).last_connection(b), @node(b).last_connection(a)) + 1
-  @apply(@node(a).connect(b, connection))
-  @apply(@node(b).connect(a, connection))
+  @start_connecting(a, b)
+  @finish_connecting(b, a)
+}
+
+// Only one node reports the new connection for now, and its tasks can use it at once.
+pub fn Cluster.start_connecting(edit self, id: NodeId, peer: NodeId) {
+  connection = max(@node(id).last_connection(peer), @node(peer).last_connection(id)) + 1
+  @apply(@node(id).connect(peer, connection))
+}
+
+// Reports the peer's latest connection, if this node hasn't yet.
+pub fn Cluster.finish_connecting(edit self, id: NodeId, peer: NodeId) {
+  connection = @node(peer).last_connection(id)
+  if connection > @node(id).last_connection(peer) { @apply(@node(id).connect(peer, connection)) }
+}
+
+// Whether a signal is on a connection that its receiver hasn't reported yet.
+pub fn Cluster.is_held(self, signal: Signal<Text>) -> Bool {
+  signal.connection > @node(signal.to.node).last_connection(signal.from.node)
 }
 
 // Only one node notices. What's in flight still arrives, as it might from a slow reader.
@@ -50,8 +66,13 @@ pub fn Cluster.disconnect(edit self, id: NodeId, peer: NodeId) {
 }
 
 pub fn Cluster.deliver_one(edit self, from: NodeId, to: NodeId) {
-  edit wire = @wires.get((from, to)) else return
-  signal = wire.pop_front() else return
+  signal = @wires.get((from, to))?.first() else return
+  if @is_held(signal) {
+    expect @node(to).receive(signal) fails :too_early
+    return
+  }
+
+  _ = @wires[(from, to)].pop_front()
   @apply(@node(to).receive(signal))
   @delivered.push(signal)
 }

@@ -1,6 +1,6 @@
-// Tasks act while signals are in flight, signals are repeated or come early, and connections fail
-// at one end or both. There's no single right outcome then, so a Referee watches for anything that
-// the rules forbid.
+// Tasks act while signals are in flight, signals are repeated or come early, and connections are
+// made and lost at one end before the other. There's no single right outcome then, so a Referee
+// watches for anything that the rules forbid.
 
 import random
 import ../links { Monitor, NodeId, Notice, Reason, Released, Stop, TaskId }
@@ -108,9 +108,20 @@ fn Referee.link(edit self, task: TaskId, other: TaskId) {
   if not @ever_unlinked.has((task, other)) { @owed.add((task, other)) }
 }
 
+// Whether a task has asked for a link on a connection that the other's node hasn't reported yet.
+fn Referee.has_held_request(self, from: TaskId, to: TaskId) -> Bool {
+  wire = @cluster.wires.get((from.node, to.node)) else return false
+  wire.any(
+    each => each.from == from and each.to == to and each.body is :link and @cluster.is_held(each)
+  )
+}
+
 fn Referee.unlink(edit self, task: TaskId, other: TaskId) {
   @cluster.apply(@cluster.node(task.node).unlink(task, other))
-  @exposed.swap_remove((task, other))
+
+  // A held request looks just like one that's made after the unlink, so it counts as a new link.
+  if not @has_held_request(other, task) { @exposed.swap_remove((task, other)) }
+
   for pair in [(task, other), (other, task)] {
     @owed.swap_remove(pair)
     @ever_unlinked.add(pair)
@@ -135,10 +146,14 @@ fn Referee.exit(edit self, task: TaskId, reason: Reason<Text>) {
   @ended[task] = reason
 }
 
-fn Referee.disturb(edit self, a: NodeId, b: NodeId, reconnects: Bool) {
+fn Referee.disturb(edit self, a: NodeId, b: NodeId, edit rng: random.Rng) {
   if a == b { return }
   @has_lost_connection = true
-  if reconnects { @cluster.connect(a, b) } else { @cluster.disconnect(a, b) }
+  match rng.below(3) {
+    0 => @cluster.disconnect(a, b)
+    1 => @cluster.start_connecting(a, b)
+    else => @cluster.connect(a, b)
+  }
 }
 
 // Delivers a signal again. It's often the latest, which is the hardest to tell from the next one.
@@ -153,8 +168,9 @@ fn Referee.overtake(edit self, from: NodeId, to: NodeId) {
   second = wire.get(1) else return
   if second.connection != wire[0].connection { return }
 
+  is_held = @cluster.is_held(second)
   edit node = @cluster.node(to)
-  if node.is_connected(from) and node.last_connection(from) == second.connection {
+  if is_held or (node.is_connected(from) and node.last_connection(from) == second.connection) {
     expect node.receive(second) fails :too_early
   } else {
     expect node.receive(second).is_empty()
@@ -170,27 +186,35 @@ fn Referee.step(edit self, edit rng: random.Rng, is_flaky: Bool) {
   task = rng.choice(@running()) else panic("a task was just spawned")
   other = rng.choice(@running() + @spawned.last_items(3)) else panic("a task was just spawned")
   name = names[rng.below(names.size)]
-  match rng.below(72) {
+  match rng.below(75) {
     0..=7 => @link(task, other)
     8..=11 => @unlink(task, other)
     12..=15 => @monitor(task, other)
     16 => @demonitor_one(task)
     17 => @exit(task, :normal)
     18 => @exit(task, :failed("crash {task}"))
-    19 | 20 if is_flaky => @disturb(node, task.node, reconnects: rng.below(3) > 0)
+    19 | 20 if is_flaky => @disturb(node, task.node, edit rng)
     21 | 22 => @toggle_trapping(task)
     23..=25 => @register(task, name)
     26 => @unregister(node, name)
     27..=30 => @repeat_one(edit rng)
     31 | 32 => @overtake(node, other.node)
+    33..=35 => @cluster.finish_connecting(node, other.node)
     else => @cluster.deliver_one(node, other.node)
   }
 
   @check_effects()
 }
 
-// Lets each lost connection be noticed at its other end, and delivers all that's in flight.
+// Lets each new or lost connection be noticed at its other end, and delivers all that's in flight.
 fn Referee.settle(edit self) {
+  for a in 0..node_count {
+    for b in 0..node_count {
+      @cluster.finish_connecting(NodeId(a), NodeId(b))
+      @check_effects()
+    }
+  }
+
   for a in 0..node_count {
     for b in 0..node_count {
       if a != b and not @cluster.node(NodeId(a)).is_connected(NodeId(b)) {

@@ -93,6 +93,20 @@ test "an unlink also cancels a link that hasn't arrived yet" {
   expect deliver(request, edit left).is_empty() and deliver(exit, edit left).is_empty()
 }
 
+test "an unlink can't cancel a link that's asked for on a connection not yet reported here" {
+  var (left, right) = if each(true, false) { connected_nodes() } else { (new_node(1), new_node(2)) }
+  a = left.spawn()
+  b = right.spawn()
+  _ = right.connect(left.id, 2)
+  request = right.link(b, a)
+  expect deliver(request, edit left) fails :too_early
+
+  _ = left.unlink(a, b)
+  _ = left.connect(right.id, 2)
+  expect deliver(request, edit left).is_empty()
+  expect stopped(deliver(right.exit(b, boom), edit left)) == [a]
+}
+
 test "an earlier unlink's acknowledgment doesn't finish a later one" {
   var (left, a, right, b) = linked_pair()
   first_ack = deliver(left.unlink(a, b), edit right)
