@@ -14,6 +14,8 @@ data Side {
   history: List<Event> = [],
   // Whether nobody has linked since this side's last unlink.
   is_shielded: Bool = true,
+  // Whether it has yet to hear of a link that no unlink has crossed or followed.
+  is_owed: Bool = false,
 }
 
 data World { sides: List<Side>, calls_left: Int }
@@ -52,8 +54,18 @@ fn World.happen(edit self, at: Int, event: Event) {
   if side.is_shielded { expect effects.notices.is_empty() }
 
   if event is :link {
-    for edit each in @sides { each.is_shielded = false }
+    is_crossed = side.inbox.any(signal => signal.body is :unlink(_))
+    for edit each in @sides {
+      each.is_shielded = false
+      if not is_crossed { each.is_owed = true }
+    }
   }
+
+  if event is :unlink {
+    for edit each in @sides { each.is_owed = false }
+  }
+
+  if not effects.notices.is_empty() { @sides[at].is_owed = false }
 
   if event is not :receive { @calls_left -= 1 }
   for signal in effects.signals { @sides[1 - at].inbox.push_back(signal) }
@@ -63,17 +75,18 @@ fn World.happen(edit self, at: Int, event: Event) {
 fn World.check_quiet(self) {
   expect @is_linked(0) == @is_linked(1)
   if @sides.any(side => side.is_shielded or side.history.has(:crash)) { expect not @is_linked(0) }
+  if @sides.any(side => side.is_owed and not side.history.has(:crash)) { expect @is_linked(0) }
   if @sides.any(side => side.history.has(:crash)) { return }
 
   last_calls = @sides.filter_map(side => side.history.last_where(event => event is not :receive))
   if not last_calls.is_empty() and last_calls.all(event => event is :link) { expect @is_linked(0) }
 }
 
-test "both ends agree on a link, and an unlinked task hears nothing, in every interleaving" {
+test "in every interleaving both ends agree on a link, and only a linked task hears of a crash" {
   set_time_limit(120s)
 
   // What a side knows depends only on the two histories, so other orders of them can be skipped.
-  var seen = Set<List<(List<Event>, Bool)>>(), stack: List<World> = [World.new(calls: 6)]
+  var seen = Set<List<(List<Event>, Bool, Bool)>>(), stack: List<World> = [World.new(calls: 6)]
   while stack.pop() is some(world) {
     if world.is_quiet() { world.check_quiet() }
     for at in 0..2 {
@@ -81,7 +94,8 @@ test "both ends agree on a link, and an unlinked task hears nothing, in every in
         if not world.allows(at, event) { continue }
         var next = copy world
         next.happen(at, event)
-        if seen.add(next.sides.map(side => (side.history, side.is_shielded))) { stack.push(next) }
+        key = next.sides.map(side => (side.history, side.is_shielded, side.is_owed))
+        if seen.add(key) { stack.push(next) }
       }
     }
   }
