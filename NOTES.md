@@ -34,8 +34,9 @@
   link fails with `no_task`.
 - A lost connection is abnormal even if a normal exit was in flight on it, since the node can't know.
 - A monitor is removed when its watcher ends. A task that a call stops gets no notice from that call.
-- A task with a link and a monitor to the same task hears of the link first. Several monitors of one
-  task fire in an order that's repeatable, but isn't promised.
+- A task with a link and a monitor to the same task gets the `exit` notice before the `down`, but a
+  `link_failed` may come after it. Several monitors of one task fire in an order that's repeatable,
+  but isn't promised.
 - Once a task has ended or been stopped, every call on its behalf is refused with `not_running`, apart
   from `exit`. So a task is never told that an unlink worked when that link has already stopped it.
 - `exit` is refused for a task that this node never spawned. It accepts any reason, so that a runtime

@@ -1,5 +1,7 @@
 import ../links { Node, Reason, Stop, TaskId }
-import ./helpers { boom, connected_nodes, deliver, exit_notice, link_failed, new_node, stopped }
+import ./helpers {
+  boom, connected_nodes, deliver, down_notice, exit_notice, link_failed, new_node, stopped,
+}
 
 // Returns two connected nodes, with a task on each. Both nodes know that the tasks are linked.
 fn linked_pair(traps_exits: Bool = false) -> (Node<Text>, TaskId, Node<Text>, TaskId) {
@@ -29,6 +31,32 @@ test "a remote exit can be trapped" {
   var (left, a, right, b) = linked_pair(traps_exits: true)
   effects = deliver(right.exit(b, reason), edit left)
   expect effects.notices == [exit_notice(a, b, reason)] and effects.stops.is_empty()
+}
+
+test "a task with both a link and a monitor to a remote task hears of the link first" {
+  var (left, a, right, b) = linked_pair(traps_exits: true)
+  (monitor, request) = left.monitor(a, b)
+  _ = deliver(request, edit right)
+
+  notices = if each(true, false) {
+    right.exit(b, boom).signals.flat_map(signal => left.receive(signal).notices)
+  } else {
+    left.disconnect(right.id, 1).notices
+  }
+
+  expect notices.map(notice => notice.kind) == [:exit, :down(monitor)]
+}
+
+test "a monitor can fire before a link is known to have failed" {
+  var (left, right) = connected_nodes()
+  a = left.spawn(traps_exits: true)
+  b = right.spawn()
+  (monitor, watch) = left.monitor(a, b)
+  _ = deliver(watch, edit right)
+  request = left.link(a, b)
+
+  expect deliver(right.exit(b, boom), edit left).notices == [down_notice(monitor, boom)]
+  expect deliver(deliver(request, edit right), edit left).notices == [link_failed(a, b, :no_task)]
 }
 
 test "a link that crosses its target's exit is reported, and stops nobody" {
