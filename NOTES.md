@@ -4,9 +4,14 @@
 - **What should a link to a task that's already gone do?** Erlang kills the caller with `noproc`. But
   a link can cross its target's normal exit on the network, and that normal exit would then kill the
   task that linked to it, which SPEC.md forbids. Telling the two apart would mean remembering every
-  ended task forever. So a link that can't be made never stops anyone: the caller gets a
-  `link_failed` notice, whether or not it traps exits. A runtime that wants Erlang's rule can answer
-  that notice by reporting the caller's exit.
+  ended task forever. So a link that can't be made stops nobody: the caller gets a `link_failed`
+  notice, whether or not it traps exits. The price is that a task outlives a crash that its link
+  crossed, so a worker can be left running without its supervisor. A runtime that wants Erlang's rule
+  can answer that notice by reporting the caller's exit.
+- **Should a task be told when an unlink from the other end cancels its new link?** It isn't, just as
+  if the unlink had come a moment later. That's so even if there was no earlier link, or the other
+  task has crashed since, so a supervisor can link to a dead worker and hear nothing. The alternative
+  is a `link_failed` notice. A monitor has no such gap.
 - **Should `unlink` cancel a link that's asked for on a connection that this node hasn't reported
   yet?** It doesn't, so that link can still stop the task that unlinked. Neither node can tell such a
   request from one made long after the unlink. Canceling both would mean keeping unlinks for peers
@@ -32,7 +37,8 @@
   end up agreeing.
 - If a task unlinks and links again, an exit that was sent for the old link is ignored, and the new
   link fails with `no_task`.
-- A lost connection is abnormal even if a normal exit was in flight on it, since the node can't know.
+- A lost connection is abnormal even if a normal exit or a `link_failed` was in flight on it, since
+  the node can't know.
 - A monitor is removed when its watcher ends. A task that a call stops gets no notice from that call.
 - A task with a link and a monitor to the same task gets the `exit` notice before the `down`, but a
   `link_failed` may come after it. Several monitors of one task fire in an order that's repeatable,

@@ -51,10 +51,15 @@ tell <1.1> about <1.2>
 `is_running`, `traps_exits`, `is_linked`, `is_pending` and `is_connected` read the state. A call that
 is refused fails with a `Refusal`, and changes nothing.
 
-A notice's `kind` is `:exit`, `:down(monitor)` or `:link_failed`. **A link to a task that's gone or
-unreachable never stops the caller,** unlike in Erlang. The caller gets `:link_failed`, even if
-it doesn't trap exits. [NOTES.md](NOTES.md) says why. To spawn a linked task, call `spawn` and then
-`link(child, parent)` on the child's node, before the child runs.
+A notice's `kind` is `:exit`, `:down(monitor)` or `:link_failed`. **Linking to a task that's gone or
+unreachable doesn't stop the caller,** unlike in Erlang. The caller gets `:link_failed`, even if
+it doesn't trap exits. [NOTES.md](NOTES.md) says why. A link to another node's task counts as made
+until that node answers, so a connection that's lost meanwhile does stop the caller, and an unlink
+from that task removes the link with no notice.
+
+To spawn a linked task, call `spawn` and then `link(child, parent)` on the child's node, before the
+child runs. If the parent crashes before that link reaches it, the child only gets `:link_failed`,
+and runs on unless you end it.
 
 Each stop and notice has its own copy of the reason. If yours is large or can't be copied, use a
 `Frozen<T>`.
@@ -67,6 +72,9 @@ Each stop and notice has its own copy of the reason. If yours is large or can't 
 - Send each signal to `signal.to.node`, in order. A signal can be written as bytes or JSON if your
   reason can. A repeat, or a signal from a lost connection, is ignored, and one that skips ahead is
   refused. Checking that it really came from `signal.from.node` is up to you.
+- Keep tasks' ordinary messages in that same order. Otherwise a monitor can fire before its target's
+  last message arrives, and a late unlink can remove a link that its sender has since asked for by
+  message.
 - If a signal can't be delivered, report the connection as lost, at both ends.
 
 A call's time is proportional to the tasks, links, monitors and names that it affects. A node keeps no

@@ -69,6 +69,27 @@ test "a link that crosses its target's exit is reported, and stops nobody" {
   expect left.is_running(a) and not left.is_linked(a, b)
 }
 
+test "a link to a task that's gone stops the caller if the connection is lost before the answer" {
+  var (left, right) = connected_nodes()
+  a = left.spawn()
+  b = right.spawn()
+  _ = right.exit(b, each(:normal, boom))
+  _ = deliver(left.link(a, b), edit right)
+  expect left.disconnect(right.id, 1).stops == [Stop { task: a, cause: b, reason: :no_connection }]
+}
+
+test "a link that crosses an unlink is removed with no notice, even if its target is gone" {
+  var (left, right) = connected_nodes()
+  a = left.spawn(traps_exits: true)
+  b = right.spawn()
+  unlink = right.unlink(b, a)
+  _ = right.exit(b, boom)
+
+  expect deliver(left.link(a, b), edit right).is_empty()
+  expect deliver(unlink, edit left).notices.is_empty()
+  expect left.is_running(a) and not left.is_linked(a, b)
+}
+
 test "a link fails if there's no connection" {
   var left = new_node(1), right = new_node(2)
   a = left.spawn()
