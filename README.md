@@ -91,11 +91,13 @@ Everything here is checked with Text as the type of reasons, and is about calls 
 - **Normal exits.** A normal exit stops no other task, whether it's reported or arrives as a signal.
   Nor does making a link. A link to a task that's known to be gone or unreachable gives one
   `:link_failed` notice, and so does a link that the other node turns down.
-- **Unlinking.** `unlink` removes the link, and until a new one is asked for, the other task can't
-  stop or tell this one through a link. An unlink from another node's task stays pending until its
-  own acknowledgment arrives, a newer unlink replaces it or the connection is lost. Meanwhile an exit
-  from that task stops nobody and tells nobody, even if the two have linked again, and a late request
-  doesn't restore the link unless this task has linked again itself.
+- **Unlinking.** `unlink` removes the link, and the other task can't stop or tell this one through a
+  link until `link` is called again here, or a request arrives from its node. An unlink from a
+  connected node's task stays pending until its own acknowledgment arrives, a newer unlink replaces it
+  or the connection is lost. Meanwhile an exit from that task stops nobody and tells nobody, even if
+  the two have linked again, and a late request doesn't restore the link unless this task has linked
+  again itself. A request on a connection that's reported after the unlink makes a new link, even if
+  it was sent first.
 - **Stops.** Each task that's stopped is listed once, didn't trap exits, and was linked to the task
   that's given as its cause. The causes lead back to the task that ended or the peer that was lost.
   A task that has ended never runs again.
@@ -113,11 +115,11 @@ Everything here is checked with Text as the type of reasons, and is about calls 
   connection changes nothing, and one that skips ahead is refused.
 - **Nothing else changes.** Each call leaves alone the tasks, trapping, links, monitors, names and
   connections that it isn't about, and a refused call changes nothing. No link, monitor or name
-  outlives its task or its connection.
+  outlives a task of this node, or a connection that was reported lost.
 
-**Between two nodes,** however their calls and signals interleave, while their connection stays open
-and delivers in order (`run_two_nodes` in [proved.stet](proved.stet)). Once nothing is in flight
-between them:
+**Between two nodes** that both report their connection before either uses it, and for as long as it
+stays open and delivers in order (`run_two_nodes` in [proved.stet](proved.stet)). However their calls
+and signals interleave, once nothing is in flight between them:
 - No monitor is still waiting for a task of the other node that has ended, even if that task was gone
   before the monitor was made.
 - If one end has a link then so has the other, and so no task is still linked to one that has ended.
@@ -125,13 +127,13 @@ between them:
   unlinked from each other since.
 
 ## What's only tested
-- That both ends agree on a link after an unlink, and that all news of the old link has arrived by
-  the time that the unlink is acknowledged. One test tries every interleaving of up to six links,
-  unlinks and crashes by two tasks.
+- That both ends agree on a link after an unlink, that all news of the old link has arrived by the
+  time that the unlink is acknowledged, and that a new link then works. One test tries every
+  interleaving of up to six links, unlinks and crashes by two tasks.
 - The other rules from node to node: links of tasks that are spawned after the connection is made,
-  an exit that spreads over three nodes, and a connection that only one end knows is lost. The tests
-  compare three nodes with a plain model, and run random races with failing connections, repeated and
-  early signals, names, and changes of trapping.
+  an exit that spreads over three nodes, and a connection that only one end knows is made or lost.
+  The tests compare three nodes with a plain model, and run random races with failing connections,
+  repeated and early signals, names, and changes of trapping.
 - Which `Refusal` a refused call gives, the order of notices, the encodings, and speed.
   test/scale.stet runs chains and hubs of 500,000 tasks, at a few microseconds a task.
 
