@@ -1,34 +1,49 @@
 # Notes
 
 ## Open questions
-- **What should a link to a task that's already gone do?** Erlang kills the caller with `noproc`. But
-  a link can cross its target's normal exit on the network, and that normal exit would then kill the
-  task that linked to it, which SPEC.md forbids. Telling the two apart would mean remembering every
-  ended task forever. So a link that can't be made stops nobody: the caller gets a `link_failed`
-  notice, whether or not it traps exits. The price is that a task outlives a crash that its link
-  crossed, so a worker can be left running without its supervisor. A runtime that wants Erlang's rule
-  can answer that notice by reporting the caller's exit.
-- **Should a task be told when an unlink from the other end cancels its new link?** It isn't, just as
-  if the unlink had come a moment later. That's so even if there was no earlier link, or the other
-  task has crashed since, so a supervisor can link to a dead worker and hear nothing. The alternative
-  is a `link_failed` notice. A monitor has no such gap.
-- **Should `unlink` cancel a link that's asked for on a connection that this node hasn't reported
-  yet?** It doesn't, so that link can still stop the task that unlinked. Neither node can tell such a
-  request from one made long after the unlink. Canceling both would mean keeping unlinks for peers
-  that may never return, and dropping links that tasks make as they reconnect. A runtime can close the
-  gap by holding back its calls of `link` until both ends have reported the connection.
+None.
 
 ## Rules that must always hold
 1. Every monitor that isn't removed fires exactly once when its target ends, even if the target was
    already gone. A monitor that was removed never fires.
 2. A normal exit never kills a linked task.
-3. After a task unlinks, that link can no longer affect it, whatever was still in flight.
+3. After a task unlinks, that link can no longer affect it, whatever was still in flight. A link
+   that's asked for on a connection that this node reports after the unlink is a new link, and can.
 4. An abnormal exit or a lost connection reaches every linked task: it stops those that don't trap
-   exits, and tells those that do. No other task is stopped, and none is stopped twice.
+   exits, and tells those that do.
 5. A name belongs to one running task at most, and is released when that task ends.
 6. A signal that's a repeat, or is from a connection that was lost, changes nothing.
+7. A task that traps exits is stopped only by a kill aimed at that very task. Any other task is
+   stopped only by a kill or an abnormal request aimed at it, or through a link as in rule 4. None is
+   stopped twice.
+8. A kill that reaches a running task always ends it, and its monitors fire exactly once.
+9. A request with the normal reason never stops anyone.
 
 ## Other rules
+### Requests to end, and kills
+- A running task can ask any task to end, or kill it, on any node and including itself. Neither needs
+  a link or makes one, and an unlink is no shield against either, whether or not it's finished.
+- A target that traps exits when a request arrives runs on, and gets one notice for each request, with
+  the sender and the reason. Any other target is stopped with that reason, unless it's normal.
+- A kill stops its target with `killed`. That reason has no power of its own: through a link, in a
+  request or in a reported exit, it's trapped like any other.
+- The target's stop comes first, with the sender as its cause. Its links, monitors and names then go as
+  for any abnormal exit, which may stop the sender. Every stop says whether it came through a link, by
+  a request or by a kill.
+- If the target is gone, never existed or is unreachable, nothing happens. There's never a reply.
+- Between nodes they keep their order with all other signals, and count even if the sender has ended.
+  One is lost when the target's node reports its connection lost, and is never carried out later. Until
+  then it can still arrive, even if the sender's monitor has fired with `no_connection`.
+- Signals that earlier versions wrote, as bytes or JSON, are read with the same meaning.
+
+### Links
+- A link to a task that's gone fails with a `link_failed` notice, whether or not the caller traps
+  exits, and doesn't stop the caller. Otherwise a normal exit that crossed the link on the network
+  would kill, since a node keeps no record of how a task ended.
+- A link that the other end's unlink cancels gives no notice, even if there was no earlier link, or the
+  other task has crashed since.
+- A link that's asked for on a connection reported after an unlink is a new link, even if it was asked
+  for first. Neither node can tell it from one that was asked for later.
 - A task that a link stops ends with the same reason as the task that caused it.
 - Two tasks have one link at most, so one `unlink` by either removes it. Linking a task to itself does
   nothing.
@@ -37,6 +52,8 @@
   end up agreeing.
 - If a task unlinks and links again, an exit that was sent for the old link is ignored, and the new
   link fails with `no_task`.
+
+### Exits, monitors, names and connections
 - A lost connection is abnormal even if a normal exit or a `link_failed` was in flight on it, since
   the node can't know.
 - A monitor is removed when its watcher ends. A task that a call stops gets no notice from that call.
