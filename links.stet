@@ -21,6 +21,7 @@ pub type Monitor = ids.Monitor
 pub type Reason<R: Copy + Owned> = effects.Reason<R>
 pub type Effects<R: Copy + Owned> = effects.Effects<R>
 pub type Stop<R: Copy + Owned> = effects.Stop<R>
+pub type StopKind = effects.StopKind
 pub type Notice<R: Copy + Owned> = effects.Notice<R>
 pub type NoticeKind = effects.NoticeKind
 pub type Released = effects.Released

@@ -12,8 +12,16 @@ pub type Reason<R: Copy + Owned> =
   // There's no connection to the task's node. The task may still be running there.
   | no_connection
 
-// A task that the runtime has to stop, because of its link to `cause`.
-pub data Stop<R: Copy + Owned> { task: TaskId, cause: TaskId, reason: Reason<R> }
+// A task that the runtime has to stop, because of the task `cause`.
+pub data Stop<R: Copy + Owned> { task: TaskId, cause: TaskId, kind: StopKind, reason: Reason<R> }
+
+pub type StopKind =
+  // It was linked to its cause, which ended or can't be reached.
+  | link
+  // Its cause asked it to end.
+  | request
+  // Its cause killed it.
+  | kill
 
 // A message for the mailbox of the task `to`, which tells it about the task `about`.
 pub data Notice<R: Copy + Owned> { to: TaskId, about: TaskId, kind: NoticeKind, reason: Reason<R> }

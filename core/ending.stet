@@ -78,7 +78,7 @@ fn Node.spread(edit self, edit ended: List<TaskId>, reason: Reason<R>) -> List<S
       if @is_running(task) and not @traps_exits(task) {
         @running.swap_remove(task)
         ended.push(task)
-        stops.push(Stop { task, cause, reason })
+        stops.push(Stop { task, cause, kind: :link, reason })
       }
     }
 

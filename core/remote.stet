@@ -242,7 +242,7 @@ fn Node.handle_exit(edit self, local: TaskId, remote: TaskId, reason: Reason<R>)
   prove if (old self).is_valid() { @has_valid_ids() and @has_just_lost([local]) }
 
   var out = @end([local], reason)
-  first = Stop { task: local, cause: remote, reason }
+  first = Stop { task: local, cause: remote, kind: :link, reason }
 
   // These steps only shorten the search too.
   proof lead_with(first, out.stops)

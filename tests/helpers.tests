@@ -1,4 +1,4 @@
-import ../links { Effects, Monitor, Node, NodeId, Notice, Reason, TaskId }
+import ../links { Effects, Monitor, Node, NodeId, Notice, Reason, Stop, TaskId }
 
 pub const boom: Reason<Text> = :failed("boom")
 
@@ -19,6 +19,10 @@ pub fn deliver(sent: Effects<Text>, edit node: Node<Text>) -> Effects<Text> {
 }
 
 pub fn stopped(effects: Effects<Text>) -> List<TaskId> { effects.stops.map(stop => stop.task) }
+
+pub fn link_stop(task: TaskId, cause: TaskId, reason: Reason<Text>) -> Stop<Text> {
+  Stop { task, cause, kind: :link, reason }
+}
 
 pub fn exit_notice(to: TaskId, about: TaskId, reason: Reason<Text>) -> Notice<Text> {
   Notice { to, about, kind: :exit, reason }

@@ -1,5 +1,5 @@
-import ../links { Node, NodeId, Reason, Stop, TaskId }
-import ./helpers { boom, exit_notice, link_failed, new_node, stopped }
+import ../links { Node, NodeId, Reason, TaskId }
+import ./helpers { boom, exit_notice, link_failed, link_stop, new_node, stopped }
 
 test "an abnormal exit spreads along links, whichever task made them" {
   var node = new_node()
@@ -11,8 +11,7 @@ test "an abnormal exit spreads along links, whichever task made them" {
   _ = node.link(c, b)
 
   effects = node.exit(a, boom)
-  expect effects.stops
-    == [Stop { task: b, cause: a, reason: boom }, Stop { task: c, cause: b, reason: boom }]
+  expect effects.stops == [link_stop(b, a, boom), link_stop(c, b, boom)]
   expect effects.notices.is_empty()
   expect node.is_running(bystander) and not [a, b, c].any(task => node.is_running(task))
 }

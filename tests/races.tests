@@ -35,7 +35,7 @@ fn Referee.check_reason(self, about: TaskId, reason: Reason<Text>) {
 }
 
 fn Referee.check_stop(edit self, stop: Stop<Text>) {
-  expect stop.reason is :failed(_) | :no_connection
+  expect stop.kind is :link and stop.reason is :failed(_) | :no_connection
   expect @exposed.has((stop.task, stop.cause))
   expect not @ended.has(stop.task) and not @trapping.has(stop.task)
   @check_reason(stop.cause, stop.reason)

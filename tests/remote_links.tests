@@ -1,6 +1,7 @@
-import ../links { Node, Reason, Stop, TaskId }
+import ../links { Node, Reason, TaskId }
 import ./helpers {
-  boom, connected_nodes, deliver, down_notice, exit_notice, link_failed, new_node, stopped,
+  boom, connected_nodes, deliver, down_notice, exit_notice, link_failed, link_stop, new_node,
+  stopped,
 }
 
 // Returns two connected nodes, with a task on each. Both nodes know that the tasks are linked.
@@ -17,7 +18,7 @@ test "an abnormal exit crosses a connection, and spreads on the other side" {
   c = right.spawn()
   _ = right.link(b, c)
   expect deliver(left.exit(a, boom), edit right).stops
-    == [Stop { task: b, cause: a, reason: boom }, Stop { task: c, cause: b, reason: boom }]
+    == [link_stop(b, a, boom), link_stop(c, b, boom)]
 }
 
 test "a normal exit crosses a connection, and only removes the link" {
@@ -75,7 +76,7 @@ test "a link to a task that's gone stops the caller if the connection is lost be
   b = right.spawn()
   _ = right.exit(b, each(:normal, boom))
   _ = deliver(left.link(a, b), edit right)
-  expect left.disconnect(right.id, 1).stops == [Stop { task: a, cause: b, reason: :no_connection }]
+  expect left.disconnect(right.id, 1).stops == [link_stop(a, b, :no_connection)]
 }
 
 test "a link that crosses an unlink is removed with no notice, even if its target is gone" {
@@ -107,7 +108,7 @@ test "a lost connection is an abnormal exit, which spreads to other nodes" {
   _ = deliver(left.link(a, c), edit third)
 
   lost = left.disconnect(right.id, 1)
-  expect lost.stops == [Stop { task: a, cause: b, reason: :no_connection }]
+  expect lost.stops == [link_stop(a, b, :no_connection)]
   expect deliver(lost, edit third).notices == [exit_notice(c, a, :no_connection)]
   expect stopped(right.disconnect(left.id, 1)) == [b]
 }
