@@ -5,7 +5,7 @@
 
 pub module
 
-part core/ending, core/remote, core/rules, core/signal_rules, proofs/ending
+part core/ending, core/remote, core/rules, core/signal_rules, core/stopping, proofs/ending
 
 import ./core/effects { down_notice }
 import ./core/ids
@@ -30,7 +30,7 @@ pub type Body<R: Copy + Owned> = wire.Body<R>
 
 // A call that fails changes nothing.
 pub type Refusal =
-  // The task that would act isn't running on this node. It may have just been stopped by a link.
+  // The task that would act isn't running on this node. It may have just been stopped.
   | not_running(TaskId)
   // This node never spawned the task whose exit was reported.
   | not_spawned_here(TaskId)
@@ -185,7 +185,7 @@ pub fn Node.set_traps_exits(edit self, task: TaskId, traps_exits: Bool) fails Re
 }
 
 // Reports that a task has ended. The task itself isn't among the result's stops. A task can end by
-// itself just as a link stops it, so a second report does nothing.
+// itself just as it's stopped, so a second report does nothing.
 pub fn Node.exit(edit self, task: TaskId, reason: Reason<R>) -> Effects<R> fails Refusal {
   spec was_valid = (old self).is_valid()
 

@@ -33,6 +33,8 @@ pub type NoticeKind =
   | link_failed
   // A monitor fired.
   | down(Monitor)
+  // The task was asked to end. Only a task that traps exits is told this.
+  | exit_request
 
 // A name that's free again, because the task that had it ended.
 pub data Released { name: Text, task: TaskId }

@@ -2,6 +2,23 @@
 
 part of links
 
+// Stops a running task, and spreads its exit.
+fn Node.stop(edit self, first: Stop<R>) -> Effects<R> {
+  @running.swap_remove(first.task)
+
+  // The proof passes without this step, but only after a long search.
+  prove if (old self).is_valid() { @has_valid_ids() and @has_just_lost([first.task]) }
+
+  var out = @end([first.task], first.reason)
+
+  // These steps only shorten the search too.
+  proof lead_with(first, out.stops)
+  prove every stop in out.stops { stop.task != first.task and (old self).is_running(stop.task) }
+
+  out.stops.insert(0, first)
+  out
+}
+
 // Spreads the exits of tasks that are no longer running, or no longer connected, and then tells the
 // survivors. All the stops are decided first, so that no notice goes to a task that's stopped.
 fn Node.end(edit self, take ended: List<TaskId>, reason: Reason<R>) -> Effects<R> {

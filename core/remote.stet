@@ -198,6 +198,7 @@ fn Node.handle(edit self, local: TaskId, remote: TaskId, body: Body<R>) -> Effec
         out.notices.push(down_notice(monitor, reason))
       }
     }
+    :exit_request(reason) => out = @handle_request(local, remote, reason)
   }
 
   out
@@ -236,23 +237,7 @@ fn Node.handle_exit(edit self, local: TaskId, remote: TaskId, reason: Reason<R>)
 
   if reason is :normal { return Effects {} }
 
-  @running.swap_remove(local)
-
-  // The proof passes without this step, but only after a long search.
-  prove if (old self).is_valid() { @has_valid_ids() and @has_just_lost([local]) }
-
-  var out = @end([local], reason)
-  first = Stop { task: local, cause: remote, kind: :link, reason }
-
-  // These steps only shorten the search too.
-  proof lead_with(first, out.stops)
-  prove every stop in out.stops { stop.task != local and (old self).is_running(stop.task) }
-  prove if (old self).is_valid() {
-    every stop in out.stops { stop.cause != remote }
-  }
-
-  out.stops.insert(0, first)
-  out
+  @stop(Stop { task: local, cause: remote, kind: :link, reason })
 }
 
 // Whether news of a remote task's end is about a link that still exists. While an unlink is

@@ -31,3 +31,4 @@ pub type Body<R: Copy + Owned> =
   | monitor(Int)
   | demonitor(Int)
   | down(Int, Reason<R>)
+  | exit_request(Reason<R>)

@@ -32,6 +32,7 @@ fn Runtime.carry_out(edit self, effects: Effects<Text>) {
       :exit => "link"
       :link_failed => "failed link"
       :down(_) => "monitor"
+      :exit_request => "request"
     }
 
     news = "{@labels[notice.about]} {describe(notice.reason)}"

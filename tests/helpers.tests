@@ -1,6 +1,7 @@
 import ../links { Effects, Monitor, Node, NodeId, Notice, Reason, Stop, TaskId }
 
 pub const boom: Reason<Text> = :failed("boom")
+pub const shutdown: Reason<Text> = :failed("shutdown")
 
 pub fn new_node(id: Int = 1) -> Node<Text> { Node.new(NodeId(id)) }
 
@@ -22,6 +23,14 @@ pub fn stopped(effects: Effects<Text>) -> List<TaskId> { effects.stops.map(stop 
 
 pub fn link_stop(task: TaskId, cause: TaskId, reason: Reason<Text>) -> Stop<Text> {
   Stop { task, cause, kind: :link, reason }
+}
+
+pub fn request_stop(task: TaskId, cause: TaskId, reason: Reason<Text>) -> Stop<Text> {
+  Stop { task, cause, kind: :request, reason }
+}
+
+pub fn request_notice(to: TaskId, about: TaskId, reason: Reason<Text>) -> Notice<Text> {
+  Notice { to, about, kind: :exit_request, reason }
 }
 
 pub fn exit_notice(to: TaskId, about: TaskId, reason: Reason<Text>) -> Notice<Text> {
