@@ -11,6 +11,8 @@ pub type Reason<R: Copy + Owned> =
   | no_task
   // There's no connection to the task's node. The task may still be running there.
   | no_connection
+  // A kill ended the task, or one that it was linked to. This is trapped like any other reason.
+  | killed
 
 // A task that the runtime has to stop, because of the task `cause`.
 pub data Stop<R: Copy + Owned> { task: TaskId, cause: TaskId, kind: StopKind, reason: Reason<R> }

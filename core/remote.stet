@@ -199,6 +199,7 @@ fn Node.handle(edit self, local: TaskId, remote: TaskId, body: Body<R>) -> Effec
       }
     }
     :exit_request(reason) => out = @handle_request(local, remote, reason)
+    :kill => out = @handle_kill(local, remote)
   }
 
   out

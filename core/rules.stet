@@ -283,7 +283,7 @@ pub spec fn Node.links_after(self, to: TaskId, from: TaskId, body: Body<R>) -> B
     :link_failed | :exit(_) => @is_linked(to, from) and not @has_firm_link(to, from)
     :unlink(_) => false
     :unlink_ack(_) | :monitor(_) | :demonitor(_) | :down(_, _) => @is_linked(to, from)
-    :exit_request(_) => @is_linked(to, from)
+    :exit_request(_) | :kill => @is_linked(to, from)
   }
 }
 

@@ -32,3 +32,4 @@ pub type Body<R: Copy + Owned> =
   | demonitor(Int)
   | down(Int, Reason<R>)
   | exit_request(Reason<R>)
+  | kill

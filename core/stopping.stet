@@ -15,6 +15,17 @@ pub fn Node.request_exit(edit self, sender: TaskId, target: TaskId, reason: Reas
   out
 }
 
+// Stops any task with the reason `killed`, whether or not it traps exits. There's no reply, even if
+// the target is gone or unreachable.
+pub fn Node.kill(edit self, sender: TaskId, target: TaskId) -> Effects<R> fails Refusal {
+  @check_running(sender)
+  if target.node == @id { return @handle_kill(target, sender) }
+
+  var out = Effects<R> {}
+  @peers.send(sender, target, :kill, edit out.signals)
+  out
+}
+
 fn Node.handle_request(edit self, target: TaskId, sender: TaskId, reason: Reason<R>) -> Effects<R> {
   if @traps_exits(target) {
     return Effects { notices: [Notice { to: target, about: sender, kind: :exit_request, reason }] }
@@ -23,4 +34,10 @@ fn Node.handle_request(edit self, target: TaskId, sender: TaskId, reason: Reason
   if reason is :normal or not @is_running(target) { return Effects {} }
 
   @stop(Stop { task: target, cause: sender, kind: :request, reason })
+}
+
+fn Node.handle_kill(edit self, target: TaskId, sender: TaskId) -> Effects<R> {
+  if not @is_running(target) { return Effects {} }
+
+  @stop(Stop { task: target, cause: sender, kind: :kill, reason: :killed })
 }

@@ -72,6 +72,7 @@ fn describe(reason: Reason<Text>) -> Text {
     :failed(why) => "failed with \"{why}\""
     :no_task => "was already gone"
     :no_connection => "can't be reached"
+    :killed => "was killed"
   }
 }
 

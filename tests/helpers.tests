@@ -29,6 +29,10 @@ pub fn request_stop(task: TaskId, cause: TaskId, reason: Reason<Text>) -> Stop<T
   Stop { task, cause, kind: :request, reason }
 }
 
+pub fn kill_stop(task: TaskId, cause: TaskId) -> Stop<Text> {
+  Stop { task, cause, kind: :kill, reason: :killed }
+}
+
 pub fn request_notice(to: TaskId, about: TaskId, reason: Reason<Text>) -> Notice<Text> {
   Notice { to, about, kind: :exit_request, reason }
 }

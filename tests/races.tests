@@ -30,7 +30,7 @@ fn Referee.check_reason(self, about: TaskId, reason: Reason<Text>) {
   match reason {
     :no_connection => expect @has_lost_connection
     :no_task => expect @ended.has(about)
-    :normal | :failed(_) => expect @ended.get(about) == reason
+    :normal | :failed(_) | :killed => expect @ended.get(about) == reason
   }
 }
 

@@ -43,7 +43,7 @@ test "a normal request does nothing to a task that doesn't trap exits, even its 
 }
 
 test "a task can ask itself to end, with any abnormal reason" {
-  reason: Reason<Text> = each(shutdown, :no_task, :no_connection)
+  reason: Reason<Text> = each(shutdown, :no_task, :no_connection, :killed)
   var node = new_node()
   plain = node.spawn()
   trapping = node.spawn(traps_exits: true)
