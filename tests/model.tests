@@ -2,12 +2,16 @@
 // step, and it then mustn't matter which node a task is on.
 
 import random
-import ../links { Effects, Monitor, NodeId, Notice, Reason, Released, TaskId }
+import ../links { Effects, Monitor, NodeId, Notice, Reason, Released, Stop, TaskId }
 import ./cluster { Cluster, node_count }
-import ./helpers { down_notice, exit_notice, link_failed, stopped }
+import ./helpers {
+  down_notice, exit_notice, kill_stop, link_failed, request_notice, request_stop, stopped,
+}
 
 data Outcome {
   stopped: List<TaskId> = [],
+  // The one stop that isn't through a link, if there is one.
+  aimed: Stop<Text>? = none,
   notices: List<Notice<Text>> = [],
   released: List<Released> = [],
 }
@@ -66,6 +70,14 @@ fn Model.settle(edit self, reason: Reason<Text>) -> Outcome {
   @links = @links.filter(((a, b)) => @running.has(a) and not @has_lost(a, b))
   @monitors = @monitors.filter(m => @running.has(m.watcher) and not @has_lost(m.watcher, m.target))
   @names = @names.filter(((_, task)) => @running.has(task))
+  outcome
+}
+
+fn Model.stop(edit self, aimed: Stop<Text>) -> Outcome {
+  @running.retain(task => task != aimed.task)
+  var outcome = @settle(aimed.reason)
+  outcome.stopped.push(aimed.task)
+  outcome.aimed = aimed
   outcome
 }
 
@@ -131,6 +143,21 @@ fn Trial.exit(edit self, task: TaskId, reason: Reason<Text>) -> Outcome {
   @model.settle(reason)
 }
 
+fn Trial.request_exit(edit self, sender: TaskId, target: TaskId, reason: Reason<Text>) -> Outcome {
+  @cluster.apply(@cluster.node(sender.node).request_exit(sender, target, reason))
+  if @model.has_lost(sender, target) { return Outcome {} }
+  if @model.trapping.has(target) {
+    return Outcome { notices: [request_notice(target, sender, reason)] }
+  }
+
+  if reason is :normal { Outcome {} } else { @model.stop(request_stop(target, sender, reason)) }
+}
+
+fn Trial.kill(edit self, sender: TaskId, target: TaskId) -> Outcome {
+  @cluster.apply(@cluster.node(sender.node).kill(sender, target))
+  if @model.has_lost(sender, target) { Outcome {} } else { @model.stop(kill_stop(target, sender)) }
+}
+
 fn Trial.toggle_connection(edit self, a: NodeId, b: NodeId) -> Outcome {
   if a == b { return Outcome {} }
   for (id, peer) in [(a, b), (b, a)] {
@@ -148,7 +175,7 @@ fn Trial.step(edit self, edit rng: random.Rng) -> Outcome {
   if @model.running.size < 8 { @spawn(node, traps_exits: rng.below(3) == 0) }
   task = rng.choice(@model.running) else panic("a task was just spawned")
   other = rng.choice(@spawned.last_items(10)) else panic("a task was just spawned")
-  match rng.below(20) {
+  match rng.below(24) {
     0..=6 => return @link(task, other)
     7..=10 => return @monitor(task, other)
     11 => return @exit(task, :normal)
@@ -157,6 +184,10 @@ fn Trial.step(edit self, edit rng: random.Rng) -> Outcome {
     15 => @unlink(task, other)
     16 => @demonitor_one(task)
     17 => @toggle_trapping(task)
+    18 => return @request_exit(task, other, :normal)
+    19 => return @request_exit(task, other, :failed("shutdown {rng.below(100)}"))
+    20 => return @request_exit(task, other, :killed)
+    21 => return @kill(task, other)
     else => @toggle_name(task, "name {rng.below(3)}")
   }
 
@@ -178,6 +209,14 @@ test "a cluster does what the model does" (seed: u64) {
     notices = effects.notices.filter(notice => not expected.stopped.has(notice.to))
     expect has_same_items(notices, expected.notices)
     expect has_same_items(stopped(effects), expected.stopped)
+    for at, stop in effects.stops {
+      if at == 0 and expected.aimed is some(aimed) {
+        expect stop == aimed
+      } else {
+        expect stop.kind is :link
+      }
+    }
+
     expect has_same_items(effects.released, expected.released)
     expect trial.spawned.all(
       task => trial.cluster.is_running(task) == trial.model.running.has(task)

@@ -3,8 +3,9 @@
 // watches for anything that the rules forbid.
 
 import random
-import ../links { Monitor, NodeId, Notice, Reason, Released, Stop, TaskId }
+import ../links { Body, Monitor, NodeId, Notice, Reason, Released, Stop, TaskId }
 import ./cluster { Cluster, node_count }
+import ./helpers { kill_stop, request_notice, request_stop }
 
 const names: List<Text> = ["db", "log"]
 
@@ -23,6 +24,9 @@ data Referee {
   owed: Set<(TaskId, TaskId)> = Set(),
   ever_unlinked: Set<(TaskId, TaskId)> = Set(),
   has_lost_connection: Bool = false,
+  // What has to come of the request or the kill that has just reached its target.
+  due_stop: Stop<Text>? = none,
+  due_notice: Notice<Text>? = none,
 }
 
 // Checks that a reason is the true one, or else one that the nodes couldn't have known to be false.
@@ -35,7 +39,13 @@ fn Referee.check_reason(self, about: TaskId, reason: Reason<Text>) {
 }
 
 fn Referee.check_stop(edit self, stop: Stop<Text>) {
-  expect stop.kind is :link and stop.reason is :failed(_) | :no_connection
+  if @due_stop.take() is some(due) {
+    expect stop == due
+    @ended[stop.task] = stop.reason
+    return
+  }
+
+  expect stop.kind is :link and stop.reason is :failed(_) | :no_connection | :killed
   expect @exposed.has((stop.task, stop.cause))
   expect not @ended.has(stop.task) and not @trapping.has(stop.task)
   @check_reason(stop.cause, stop.reason)
@@ -44,6 +54,11 @@ fn Referee.check_stop(edit self, stop: Stop<Text>) {
 
 fn Referee.check_notice(edit self, notice: Notice<Text>) {
   expect not @ended.has(notice.to)
+  if notice.kind is :exit_request {
+    expect @due_notice.take() == notice
+    return
+  }
+
   @check_reason(notice.about, notice.reason)
   if notice.kind is :down(monitor) {
     expect @pending.swap_remove(monitor)
@@ -72,6 +87,7 @@ fn Referee.check_effects(edit self) {
   for notice in effects.notices { @check_notice(notice) }
   for released in effects.released { @check_release(released) }
   @check_names()
+  expect @due_stop is none and @due_notice is none
 
   // A normal exit may arrive at any moment, and a task that isn't trapping then hears nothing.
   @owed =
@@ -146,6 +162,38 @@ fn Referee.exit(edit self, task: TaskId, reason: Reason<Text>) {
   @ended[task] = reason
 }
 
+// Notes what a request or a kill owes its target, as it arrives.
+fn Referee.note_arrival(edit self, sender: TaskId, target: TaskId, body: Body<Text>) {
+  if @ended.has(target) { return }
+  if body is :kill { @due_stop = kill_stop(target, sender) }
+  :exit_request(reason) = body else return
+  if @trapping.has(target) {
+    @due_notice = request_notice(target, sender, reason)
+  } else if reason is not :normal {
+    @due_stop = request_stop(target, sender, reason)
+  }
+}
+
+fn Referee.request_exit(edit self, sender: TaskId, target: TaskId, reason: Reason<Text>) {
+  if target.node == sender.node { @note_arrival(sender, target, :exit_request(reason)) }
+  @cluster.apply(@cluster.node(sender.node).request_exit(sender, target, reason))
+}
+
+fn Referee.kill(edit self, sender: TaskId, target: TaskId) {
+  if target.node == sender.node { @note_arrival(sender, target, :kill) }
+  @cluster.apply(@cluster.node(sender.node).kill(sender, target))
+}
+
+fn Referee.deliver_one(edit self, from: NodeId, to: NodeId) {
+  signal = @cluster.wires.get((from, to))?.first() else return
+  receiver = @cluster.node(to)
+  if receiver.is_connected(from) and receiver.last_connection(from) == signal.connection {
+    @note_arrival(signal.from, signal.to, signal.body)
+  }
+
+  @cluster.deliver_one(from, to)
+}
+
 fn Referee.disturb(edit self, a: NodeId, b: NodeId, edit rng: random.Rng) {
   if a == b { return }
   @has_lost_connection = true
@@ -186,7 +234,7 @@ fn Referee.step(edit self, edit rng: random.Rng, is_flaky: Bool) {
   task = rng.choice(@running()) else panic("a task was just spawned")
   other = rng.choice(@running() + @spawned.last_items(3)) else panic("a task was just spawned")
   name = names[rng.below(names.size)]
-  match rng.below(75) {
+  match rng.below(81) {
     0..=7 => @link(task, other)
     8..=11 => @unlink(task, other)
     12..=15 => @monitor(task, other)
@@ -200,7 +248,10 @@ fn Referee.step(edit self, edit rng: random.Rng, is_flaky: Bool) {
     27..=30 => @repeat_one(edit rng)
     31 | 32 => @overtake(node, other.node)
     33..=35 => @cluster.finish_connecting(node, other.node)
-    else => @cluster.deliver_one(node, other.node)
+    36 => @request_exit(task, other, :normal)
+    37 => @request_exit(task, other, if rng.below(3) == 0 { :killed } else { :failed("by {task}") })
+    38 => @kill(task, other)
+    else => @deliver_one(node, other.node)
   }
 
   @check_effects()
@@ -225,7 +276,7 @@ fn Referee.settle(edit self) {
   }
 
   while @cluster.busy_wire() is some((from, to)) {
-    @cluster.deliver_one(from, to)
+    @deliver_one(from, to)
     @check_effects()
   }
 }
