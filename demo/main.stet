@@ -20,23 +20,28 @@ fn Runtime.spawn(edit self, node: NodeId, label: Str, traps_exits: Bool = false)
 // The effects of each call have to be carried out before the node's next call.
 fn Runtime.carry_out(edit self, effects: Effects<Text>) {
   for stop in effects.stops {
-    Console.print(
-      "  stop {@labels[stop.task]}, since {@labels[stop.cause]} {describe(stop.reason)}"
-    )
+    cause = @labels[stop.cause]
+    why = match stop.kind {
+      :link => "{cause} {describe(stop.reason)}"
+      :request => describe_request(cause, stop.reason)
+      :kill => "{cause} killed it"
+    }
+
+    Console.print("  stop {@labels[stop.task]}, since {why}")
   }
 
   for released in effects.released { Console.print("  the name {released.name} is free") }
 
   for notice in effects.notices {
-    kind = match notice.kind {
-      :exit => "link"
-      :link_failed => "failed link"
-      :down(_) => "monitor"
-      :exit_request => "request"
+    about = @labels[notice.about]
+    news = match notice.kind {
+      :exit => "{about} {describe(notice.reason)} (link)"
+      :link_failed => "{about} {describe(notice.reason)} (failed link)"
+      :down(_) => "{about} {describe(notice.reason)} (monitor)"
+      :exit_request => describe_request(about, notice.reason)
     }
 
-    news = "{@labels[notice.about]} {describe(notice.reason)}"
-    Console.print("  tell {@labels[notice.to]} that {news} ({kind})")
+    Console.print("  tell {@labels[notice.to]} that {news}")
   }
 
   for signal in effects.signals { @in_flight.push_back(bytes.encode(signal)) }
@@ -64,6 +69,31 @@ fn Runtime.start_worker(edit self, node: NodeId, label: Str, parent: TaskId) -> 
   @carry_out(@nodes[node].link(worker, parent))
   @deliver_signals()
   worker
+}
+
+// The monitor says when the worker has ended, and the unlink keeps that from reaching the
+// supervisor a second time, or stopping it.
+fn Runtime.shut_down(edit self, supervisor: TaskId, worker: TaskId) {
+  (monitor, effects) = @nodes[supervisor.node].monitor(supervisor, worker)
+  @carry_out(effects)
+  @carry_out(@nodes[supervisor.node].unlink(supervisor, worker))
+  @carry_out(@nodes[supervisor.node].request_exit(supervisor, worker, :failed("shutdown")))
+  @deliver_signals()
+
+  // A real runtime would wait here for the monitor to fire, for as long as a worker may take.
+  if not @nodes[supervisor.node].is_pending(monitor) { return }
+
+  Console.print("  time is up for {@labels[worker]}")
+  @carry_out(@nodes[supervisor.node].kill(supervisor, worker))
+  @deliver_signals()
+}
+
+fn describe_request(sender: Str, reason: Reason<Text>) -> Text {
+  if reason is :failed(why) {
+    "{sender} asked it to end with \"{why}\""
+  } else {
+    "{sender} asked it to end"
+  }
 }
 
 fn describe(reason: Reason<Text>) -> Text {
@@ -102,8 +132,17 @@ fn main() {
   runtime.carry_out(runtime.nodes[east].unlink(supervisor, second))
   runtime.deliver_signals()
 
+  Console.print("The supervisor shuts down a worker.")
+  third = runtime.start_worker(west, "worker 3", supervisor)
+  runtime.shut_down(supervisor, third)
+
+  Console.print("It shuts down another, which traps exits and ignores the request.")
+  fourth = runtime.start_worker(west, "worker 4", supervisor)
+  runtime.nodes[west].set_traps_exits(fourth, true)
+  runtime.shut_down(supervisor, fourth)
+
   Console.print("The connection is lost.")
-  _ = runtime.start_worker(west, "worker 3", supervisor)
+  _ = runtime.start_worker(west, "worker 5", supervisor)
   runtime.carry_out(runtime.nodes[east].disconnect(west, connection))
   runtime.carry_out(runtime.nodes[west].disconnect(east, connection))
 }
