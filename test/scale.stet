@@ -52,6 +52,37 @@ fn lost_connections() {
   check(right.disconnect(left.id, 1).stops.size == task_count, "each client to stop")
 }
 
+fn killed_chain() {
+  var node = Node<Text>.new(NodeId(1))
+  chain = List.filled_by(task_count, _ => node.spawn())
+  for at in 1..chain.size { _ = node.link(chain[at - 1], chain[at]) }
+  stops = node.kill(chain[task_count - 1], chain[0]).stops
+  check(stops.size == task_count, "the whole chain to stop, and the sender with it")
+}
+
+// No request or kill may cost a visit to each of its sender's links, or of a trapping target's.
+fn remote_shutdowns() {
+  var left = Node<Text>.new(NodeId(1)), right = Node<Text>.new(NodeId(2))
+  _ = left.connect(right.id, 1)
+  _ = right.connect(left.id, 1)
+  supervisor = left.spawn(traps_exits: true)
+  workers = List.filled_by(task_count, _ => right.spawn(traps_exits: true))
+  for worker in workers {
+    deliver(left.link(supervisor, worker), edit right)
+    deliver(left.monitor(supervisor, worker).1, edit right)
+  }
+
+  for worker in workers {
+    plea = left.receive(right.request_exit(worker, supervisor, boom).signals[0])
+    asked = right.receive(left.request_exit(supervisor, worker, boom).signals[0])
+    check(plea.notices.size == 1 and asked.notices.size == 1, "a notice for each request")
+
+    killed = right.receive(left.kill(supervisor, worker).signals[0])
+    check(killed.stops.size == 1 and killed.signals.size == 2, "a stop, an exit and a monitor")
+    for signal in killed.signals { check(left.receive(signal).notices.size == 1, "a notice") }
+  }
+}
+
 fn timed<E>(name: Str, run: fn() fails E) {
   start = Clock.monotonic()
   run()
@@ -62,4 +93,6 @@ fn main() {
   timed("a long chain", () => long_chain())
   timed("a busy supervisor", () => busy_supervisor())
   timed("lost connections", () => lost_connections())
+  timed("a killed chain", () => killed_chain())
+  timed("remote shutdowns", () => remote_shutdowns())
 }
