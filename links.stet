@@ -5,7 +5,13 @@
 
 pub module
 
-part core/ending, core/remote, core/rules, core/signal_rules, core/stopping, proofs/ending
+part core/ending
+part core/remote
+part core/rules
+part core/signal_rules
+part core/stop_rules
+part core/stopping
+part proofs/ending
 
 import ./core/effects { down_notice }
 import ./core/ids
@@ -91,10 +97,17 @@ pub type Node<R: Copy + Owned> {
   }
   // Only these calls can change a monitor, a task, a link, a name or a connection. Each has its own
   // claims.
-  claim every pub method except [exit, monitor, demonitor, connect, disconnect, receive] {
-    identical(@monitors, old @monitors)
-  }
-  claim every pub method except [exit, connect, disconnect, receive] {
+  claim every pub method except [
+    exit,
+    request_exit,
+    kill,
+    monitor,
+    demonitor,
+    connect,
+    disconnect,
+    receive,
+  ] { identical(@monitors, old @monitors) }
+  claim every pub method except [exit, request_exit, kill, connect, disconnect, receive] {
     every task: TaskId {
       if (old self).is_running(task) { @is_running(task) }
     }
@@ -104,19 +117,35 @@ pub type Node<R: Copy + Owned> {
       if @is_running(task) { @traps_exits(task) == (old self).traps_exits(task) }
     }
   }
-  claim every pub method except [exit, link, unlink, connect, disconnect, receive] {
-    identical(@links, old @links)
-  }
+  claim every pub method except [
+    exit,
+    request_exit,
+    kill,
+    link,
+    unlink,
+    connect,
+    disconnect,
+    receive,
+  ] { identical(@links, old @links) }
   claim every pub method except [link, receive] {
     every a: TaskId, b: TaskId {
       if @is_linked(a, b) { (old self).is_linked(a, b) }
     }
   }
-  claim every pub method except [exit, register, unregister, connect, disconnect, receive] {
-    identical(@names, old @names)
-  }
   claim every pub method except [
     exit,
+    request_exit,
+    kill,
+    register,
+    unregister,
+    connect,
+    disconnect,
+    receive,
+  ] { identical(@names, old @names) }
+  claim every pub method except [
+    exit,
+    request_exit,
+    kill,
     link,
     unlink,
     monitor,
@@ -197,7 +226,10 @@ pub fn Node.exit(edit self, task: TaskId, reason: Reason<R>) -> Effects<R> fails
 
   claim if succeeds { not @is_running(task) and @is_addressed(result, reason) }
   claim if succeeds { @stopped_once(old self, result.stops, task) }
-  claim if succeeds { leads_back(result.stops, [task]) }
+  claim if succeeds {
+    are_by_links(result.stops) and leads_back(result.stops, [task])
+  }
+
   claim if succeeds { @fired_once(old self, result.notices) }
   claim if succeeds { @peers.has_numbered(old @peers, result.signals) }
   claim if succeeds and was_valid { @kept_live_monitors(old self) and @kept_live_links(old self) }

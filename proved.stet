@@ -15,6 +15,8 @@ pub type Call =
   | spawn(Bool)
   | set_traps_exits(TaskId, Bool)
   | exit(TaskId, Reason<Text>)
+  | request_exit(TaskId, TaskId, Reason<Text>)
+  | kill(TaskId, TaskId)
   | link(TaskId, TaskId)
   | unlink(TaskId, TaskId)
   | monitor(TaskId, TaskId)
@@ -61,9 +63,9 @@ fn Call.removes(self, monitor: Monitor) -> Bool {
 
 // Whether a task is stopped or told because of a link to another.
 spec fn affects(out: Effects<Text>, task: TaskId, other: TaskId) -> Bool {
-  out.stops.any(stop => stop.task == task and stop.cause == other)
+  out.stops.any(stop => stop.task == task and stop.cause == other and stop.kind is :link)
     or out.notices.any(
-      notice => notice.to == task and notice.about == other and notice.kind is not :down(_)
+      notice => notice.to == task and notice.about == other and notice.kind is :exit | :link_failed
     )
 }
 

@@ -4,10 +4,17 @@ part of links
 
 // Stops a running task, and spreads its exit.
 fn Node.stop(edit self, first: Stop<R>) -> Effects<R> {
+  proved require first.reason is not :normal
+  claim @only_lost(old self) and @peers.is_like(old @peers)
+  claim @peers.has_numbered(old @peers, result.signals)
+
+  spec is_ready = (old self).is_valid() and (old self).is_running(first.task)
+  claim if is_ready { @is_valid() and @stopped_first(old self, first, result) }
+
   @running.swap_remove(first.task)
 
   // The proof passes without this step, but only after a long search.
-  prove if (old self).is_valid() { @has_valid_ids() and @has_just_lost([first.task]) }
+  prove if is_ready { @has_valid_ids() and @has_just_lost([first.task]) }
 
   var out = @end([first.task], first.reason)
 
@@ -25,6 +32,7 @@ fn Node.end(edit self, take ended: List<TaskId>, reason: Reason<R>) -> Effects<R
   claim @only_lost(old self) and @peers.is_like(old @peers)
   claim @peers.has_numbered(old @peers, result.signals)
   claim @stopped_once(old self, result.stops, none) and leads_back(result.stops, old ended)
+  claim are_by_links(result.stops)
   claim @fired_once(old self, result.notices) and @is_addressed(result, reason)
   claim if reason is :normal { @stopped_nobody(old self, result.stops) }
 

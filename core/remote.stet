@@ -18,7 +18,10 @@ pub fn Node.connect(edit self, peer: NodeId, connection: Int) -> Effects<R> fail
   }
 
   claim @has_kept_other_connections(old self, peer)
-  claim if succeeds { @stopped_once(old self, result.stops, none) }
+  claim if succeeds {
+    @stopped_once(old self, result.stops, none) and are_by_links(result.stops)
+  }
+
   claim if succeeds { @fired_once(old self, result.notices) }
   claim if succeeds { @peers.has_numbered(old @peers, result.signals) }
   claim if succeeds {
@@ -65,6 +68,7 @@ pub fn Node.disconnect(edit self, peer: NodeId, connection: Int) -> Effects<R> {
     identical(self, old self) and result.is_empty()
   }
 
+  claim are_by_links(result.stops)
   claim @stopped_once(old self, result.stops, none) and @fired_once(old self, result.notices)
   claim @peers.has_numbered(old @peers, result.signals)
   claim @is_addressed(result, :no_connection) and leads_back_to(result.stops, peer)
@@ -130,6 +134,11 @@ pub fn Node.receive(edit self, signal: Signal<R>) -> Effects<R> fails Refusal {
     @ignored_old_link(old self, signal.to, signal.from, signal.body, result)
   }
 
+  claim if succeeds and is_handled and is_aimed(signal.body) {
+    @carried_out(old self, signal.to, signal.from, signal.body, result)
+  }
+
+  claim if succeeds and is_handled and not is_aimed(signal.body) { are_by_links(result.stops) }
   claim if succeeds and not is_fatal(signal.body) { @stopped_nobody(old self, result.stops) }
 
   if signal.to.node != @id { fail :wrong_node(signal.to.node) }
@@ -165,6 +174,11 @@ fn Node.handle(edit self, local: TaskId, remote: TaskId, body: Body<R>) -> Effec
   }
 
   claim @ignored_old_link(old self, local, remote, body, result)
+  claim if (old self).is_valid() and is_aimed(body) {
+    @carried_out(old self, local, remote, body, result)
+  }
+
+  claim if (old self).is_valid() and not is_aimed(body) { are_by_links(result.stops) }
   claim if not is_fatal(body) { @stopped_nobody(old self, result.stops) }
   claim @peers.has_same_connections(old @peers) and @peers.has_received_same(old @peers)
   claim @only_lost_tasks(old self) and @peers.has_numbered(old @peers, result.signals)
@@ -227,11 +241,13 @@ fn Node.handle_exit(edit self, local: TaskId, remote: TaskId, reason: Reason<R>)
   claim if (old self).is_valid() { @released_names(old self, result.released) }
   claim if (old self).is_valid() { @kept_other_links(old self, local, remote) }
   claim if (old self).is_valid() { @took_exit(old self, local, remote, reason, result) }
+  claim if (old self).is_valid() { are_by_links(result.stops) }
   claim if reason is :normal { @stopped_nobody(old self, result.stops) }
   claim @peers.is_like(old @peers) and @only_lost_tasks(old self)
   claim @peers.has_numbered(old @peers, result.signals)
 
   @links.remove(local, remote)
+  prove if (old self).is_valid() { @is_valid() and @is_running(local) }
   if @traps_exits(local) {
     return Effects { notices: [Notice { to: local, about: remote, kind: :exit, reason }] }
   }

@@ -152,15 +152,28 @@ pub spec fn warnings<R: Copy + Owned>(notices: [Notice<R>], to: TaskId, about: T
 }
 
 // The tasks that are no longer running are listed once each, apart from one that reported its own
-// exit. None of them trapped exits, and each was linked to its cause.
-pub spec fn Node.stopped_once(self, before: Node<R>, stops: [Stop<R>], reported: TaskId?) -> Bool {
-  (every t: TaskId {
+// exit.
+pub spec fn Node.listed_once(self, before: Node<R>, stops: [Stop<R>], reported: TaskId?) -> Bool {
+  every t: TaskId {
     stops_of(stops, t)
       == if before.is_running(t) and not @is_running(t) and reported != t { 1 } else { 0 }
-  })
-    and every stop in stops {
-      before.is_linked(stop.cause, stop.task) and not before.traps_exits(stop.task)
-    }
+  }
+}
+
+// Whether one task's abnormal exit would stop another through a link.
+pub spec fn Node.is_exposed(self, task: TaskId, cause: TaskId) -> Bool {
+  @is_linked(cause, task) and not @traps_exits(task)
+}
+
+// The stops are listed once each, and each task that a link stopped was exposed to its cause.
+pub spec fn Node.stopped_once(self, before: Node<R>, stops: [Stop<R>], reported: TaskId?) -> Bool {
+  @listed_once(before, stops, reported) and every stop in stops {
+    if stop.kind is :link { before.is_exposed(stop.task, stop.cause) }
+  }
+}
+
+pub spec fn are_by_links<R: Copy + Owned>(stops: [Stop<R>]) -> Bool {
+  every stop in stops { stop.kind is :link }
 }
 
 // Each stop's cause is one of the tasks that ended first, or else an earlier stop's task.
@@ -243,7 +256,7 @@ pub spec fn Node.is_addressed(self, out: Effects<R>, reason: Reason<R>) -> Bool 
   (every stop in out.stops { identical(stop.reason, reason) }) and every notice in out.notices {
     identical(notice.reason, reason)
       and @is_running(notice.to)
-      and notice.kind is not :link_failed
+      and notice.kind is :exit | :down(_)
       and if notice.kind is :down(m) { notice.to == m.watcher and notice.about == m.target }
   }
 }
@@ -283,7 +296,7 @@ pub spec fn Node.links_after(self, to: TaskId, from: TaskId, body: Body<R>) -> B
     :link_failed | :exit(_) => @is_linked(to, from) and not @has_firm_link(to, from)
     :unlink(_) => false
     :unlink_ack(_) | :monitor(_) | :demonitor(_) | :down(_, _) => @is_linked(to, from)
-    :exit_request(_) | :kill => @is_linked(to, from)
+    :exit_request(_) | :kill => @is_linked(to, from) and @stop_for(to, from, body) is none
   }
 }
 
@@ -307,9 +320,12 @@ pub spec fn Node.has_passed(self, peer: NodeId, connection: Int, sequence: Int) 
     or (connection == @last_connection(peer) and sequence <= @peers.received_from(peer))
 }
 
-// Whether a signal is an abnormal exit.
+// Whether a signal is a request to end or a kill.
+pub spec fn is_aimed<R: Copy + Owned>(body: Body<R>) -> Bool { body is :exit_request(_) | :kill }
+
+// Whether a signal is a kill, or else an exit or a request with an abnormal reason.
 pub spec fn is_fatal<R: Copy + Owned>(body: Body<R>) -> Bool {
-  body is :exit(reason) and reason is not :normal
+  body is :kill or (body is :exit(reason) | :exit_request(reason) and reason is not :normal)
 }
 
 pub spec fn Node.stopped_nobody(self, before: Node<R>, stops: [Stop<R>]) -> Bool {

@@ -63,12 +63,18 @@ pub spec fn Node.notice_for(self, to: TaskId, from: TaskId, body: Body<R>) -> No
         none
       }
     }
+    :exit_request(reason) if @traps_exits(to) => Notice {
+      to,
+      about: from,
+      kind: :exit_request,
+      reason,
+    }
     else => none
   }
 }
 
-// A signal that doesn't end a link with an exit gives just the answer and the notice that it's
-// owed.
+// A signal gives just the answer and the notice that it's owed, unless it ends a link with an exit,
+// or is a request or a kill that stops its target.
 pub spec fn Node.answered(
   self,
   before: Node<R>,
@@ -77,7 +83,8 @@ pub spec fn Node.answered(
   body: Body<R>,
   out: Effects<R>,
 ) -> Bool {
-  if body is not :exit(_) or not before.has_firm_link(to, from) {
+  ends_link = body is :exit(_) and before.has_firm_link(to, from)
+  if not ends_link and before.stop_for(to, from, body) is none {
     @sent_just(out.signals, to, from, before.answer_to(to, from, body))
       and is_just(out.notices, before.notice_for(to, from, body))
   }

@@ -7,6 +7,18 @@ part of links
 // no reply, even if the target is gone or unreachable.
 pub fn Node.request_exit(edit self, sender: TaskId, target: TaskId, reason: Reason<R>) -> Effects<R>
     fails Refusal {
+  spec was_valid = (old self).is_valid()
+
+  claim fails == not (old self).is_running(sender)
+  claim if succeeds { @peers.has_numbered(old @peers, result.signals) }
+  claim if succeeds and was_valid {
+    @carried_out(old self, target, sender, :exit_request(reason), result)
+  }
+
+  // A request never stops a task that traps exits, and a normal one stops nobody.
+  claim if was_valid { @spared_trapping_tasks(old self, none) }
+  claim if succeeds and reason is :normal { @stopped_nobody(old self, result.stops) }
+
   @check_running(sender)
   if target.node == @id { return @handle_request(target, sender, reason) }
 
@@ -18,6 +30,16 @@ pub fn Node.request_exit(edit self, sender: TaskId, target: TaskId, reason: Reas
 // Stops any task with the reason `killed`, whether or not it traps exits. There's no reply, even if
 // the target is gone or unreachable.
 pub fn Node.kill(edit self, sender: TaskId, target: TaskId) -> Effects<R> fails Refusal {
+  spec was_valid = (old self).is_valid()
+
+  claim fails == not (old self).is_running(sender)
+  claim if succeeds { @peers.has_numbered(old @peers, result.signals) }
+  claim if succeeds and was_valid { @carried_out(old self, target, sender, :kill, result) }
+
+  // A kill always ends its target, and no other task that traps exits.
+  claim if succeeds and was_valid { not @is_running(target) }
+  claim if was_valid { @spared_trapping_tasks(old self, target) }
+
   @check_running(sender)
   if target.node == @id { return @handle_kill(target, sender) }
 

@@ -88,7 +88,7 @@ fn apply(edit node: Node<Text>, call: Call) -> Effects<Text> {
 
     prove if (old node).is_linked(a, b) { stops_of(result.stops, b) == 0 }
     prove if (old node).is_linked(a, b) { not result.stops.any(stop => stop.task == b) }
-    prove not result.stops.any(stop => stop.task == a and stop.cause == b)
+    prove not result.stops.any(stop => stop.task == a and stop.cause == b and stop.kind is :link)
 
     prove warnings(result.notices, a, b) == 0
   }
@@ -99,6 +99,8 @@ fn apply(edit node: Node<Text>, call: Call) -> Effects<Text> {
       :spawn(traps_exits) => _ = node.spawn(traps_exits)
       :set_traps_exits(task, traps_exits) => node.set_traps_exits(task, traps_exits)
       :exit(task, reason) => out = node.exit(task, reason)
+      :request_exit(sender, target, reason) => out = node.request_exit(sender, target, reason)
+      :kill(sender, target) => out = node.kill(sender, target)
       :link(task, other) => out = node.link(task, other)
       :unlink(task, other) => out = node.unlink(task, other)
       :monitor(watcher, target) => out = node.monitor(watcher, target).1

@@ -48,6 +48,7 @@ spec fn Node.has_spread(
 ) -> Bool {
   identical(self, Node { ..before, running: @running })
     and @stopped_once(before, stops, none)
+    and are_by_links(stops)
     and leads_back(stops, origins)
     and (every stop in stops { identical(stop.reason, reason) })
     and (every t: TaskId {
@@ -174,8 +175,8 @@ spec fn Node.has_released(
     }
 }
 
-// Stops that lead back to a task also lead back to whatever stopped that task.
+// Stops that lead back to a task can follow that task's own.
 proof fn lead_with<R: Copy + Owned>(first: Stop<R>, later: [Stop<R>]) {
-  require leads_back(later, [first.task])
-  claim leads_back([first] + later, [first.cause])
+  require are_by_links(later) and leads_back(later, [first.task])
+  claim starts_from([first] + later, first)
 }

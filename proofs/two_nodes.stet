@@ -70,13 +70,21 @@ spec fn acted_as_target(
 
 // Returns the reason that tasks end with, if this call ends any.
 spec fn Call.reason(self) -> Reason<Text> {
-  if self is :exit(_, reason) { return reason }
-  if self is :receive(signal) and signal.body is :exit(reason) { reason } else { :no_connection }
+  match self {
+    :exit(_, reason) | :request_exit(_, _, reason) => reason
+    :kill(_, _) => :killed
+    :receive(signal) => if signal.body is :exit(reason) | :exit_request(reason) {
+      reason
+    } else {
+      :killed
+    }
+    else => :no_connection
+  }
 }
 
 // Returns the link whose other end already knows of this call.
 spec fn Call.informed(self) -> (TaskId, TaskId)? {
-  if self is :receive(signal) { (signal.to, signal.from) } else { none }
+  if self is :receive(signal) and signal.body is :exit(_) { (signal.to, signal.from) } else { none }
 }
 
 // Turns what `told_peers` counts into what the signals carry.

@@ -1,0 +1,72 @@
+// The terms in which the claims say what a request or a kill does. None of this is compiled.
+
+part of links
+
+// Returns the stop that a request or a kill is owed, if its target is on this node.
+pub spec fn Node.stop_for(self, to: TaskId, from: TaskId, body: Body<R>) -> Stop<R>? {
+  if not @is_running(to) { return none }
+  match body {
+    :exit_request(reason) if reason is not :normal and not @traps_exits(to) => Stop {
+      task: to,
+      cause: from,
+      kind: :request,
+      reason,
+    }
+    :kill => Stop { task: to, cause: from, kind: :kill, reason: :killed }
+    else => none
+  }
+}
+
+// A request or a kill stops its target if that's owed. Otherwise it gives just the notice that's
+// owed, or is sent on to the target's node.
+pub spec fn Node.carried_out(
+  self,
+  before: Node<R>,
+  to: TaskId,
+  from: TaskId,
+  body: Body<R>,
+  out: Effects<R>,
+) -> Bool {
+  if before.stop_for(to, from, body) is some(first) {
+    @stopped_first(before, first, out)
+  } else {
+    identical(self, Node { ..before, peers: @peers })
+      and out.stops.is_empty()
+      and out.released.is_empty()
+      and is_just(out.notices, before.notice_for(to, from, body))
+      and @sent_just(out.signals, from, to, body)
+  }
+}
+
+// This stop comes first, and all else is as if its task had reported an abnormal exit.
+pub spec fn Node.stopped_first(self, before: Node<R>, first: Stop<R>, out: Effects<R>) -> Bool {
+  not @is_running(first.task)
+    and starts_from(out.stops, first)
+    and @listed_once(before, out.stops, none)
+    and (every stop in out.stops {
+      identical(stop, first)
+        or (stop.task != first.task and before.is_exposed(stop.task, stop.cause))
+    })
+    and @is_addressed(out, first.reason)
+    and @left_no_orphans(before)
+    and @kept_live_links(before)
+    and @warned_once(before, out.notices)
+    and @kept_live_monitors(before)
+    and @fired_once(before, out.notices)
+    and @released_names(before, out.released)
+    and @told_peers(before, out.signals, first.reason, none)
+}
+
+// Whether this is the first stop, and each of the others came through a link from an earlier one.
+pub spec fn starts_from<R: Copy + Owned>(stops: [Stop<R>], first: Stop<R>) -> Bool {
+  stops.size > 0 and identical(stops[0], first) and every at, stop in stops {
+    at == 0 or (stop.kind is :link and stops[..at].any(earlier => earlier.task == stop.cause))
+  }
+}
+
+// Whether each task that trapped exits is still running, apart from one that was killed.
+pub spec fn Node.spared_trapping_tasks(self, before: Node<R>, killed: TaskId?) -> Bool {
+  every task: TaskId {
+    if before.traps_exits(task) and killed != task { @is_running(task) }
+  }
+}
