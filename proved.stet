@@ -6,8 +6,8 @@ part proofs/calls, proofs/remote_links, proofs/two_nodes
 import ./core/link_table { is_pair }
 import ./core/peers { count_for }
 import ./links {
-  Body, Effects, Monitor, Node, NodeId, Reason, Signal, TaskId, firings, says, sendings, stops_of,
-  warnings,
+  Body, Effects, Monitor, Node, NodeId, Reason, Signal, Stop, TaskId, firings, says, sendings,
+  stops_of, warnings,
 }
 
 // Everything that can happen to a node. The signal may be any at all, however wrong its sender is.
@@ -59,6 +59,77 @@ pub fn watch(
 
 fn Call.removes(self, monitor: Monitor) -> Bool {
   self is :demonitor(removed) and removed == monitor
+}
+
+// Makes any call. A task stops running only by its own exit, or by a stop that's deserved. A kill
+// that reaches a running task always ends it, and fires each of its monitors once.
+pub fn call_once(edit node: Node<Text>, call: Call) -> Effects<Text> {
+  proved require node.is_valid()
+  claim node.listed_once(old node, result.stops, call.reporter())
+  claim every stop in result.stops { is_deserved(old node, call, stop) }
+  claim every sender: TaskId, target: TaskId {
+    if call.brings(old node, sender, target, :kill) { not node.is_running(target) }
+  }
+
+  claim every sender: TaskId, m: Monitor {
+    if call.brings(old node, sender, m.target, :kill) and (old node).is_pending(m) {
+      firings(result.notices, m) == if node.is_running(m.watcher) { 1 } else { 0 }
+    }
+  }
+
+  apply(edit node, call)
+}
+
+// Only a kill that's aimed at it stops a task that traps exits, and a normal reason stops nobody.
+spec fn is_deserved(node: Node<Text>, call: Call, stop: Stop<Text>) -> Bool {
+  stop.reason is not :normal and match stop.kind {
+    :kill => call.brings(node, stop.cause, stop.task, :kill) and stop.reason is :killed
+    :request => call.brings(node, stop.cause, stop.task, :exit_request(stop.reason))
+      and not node.traps_exits(stop.task)
+    :link => node.is_linked(stop.cause, stop.task) and not node.traps_exits(stop.task)
+  }
+}
+
+// Whether a call brings this request or kill to a running task, from this node or another.
+spec fn Call.brings(
+  self,
+  node: Node<Text>,
+  sender: TaskId,
+  target: TaskId,
+  body: Body<Text>,
+) -> Bool {
+  node.is_running(target) and match self {
+    :request_exit(from, to, reason) =>
+      node.is_running(from) and from == sender and to == target and body == :exit_request(reason)
+    :kill(from, to) => node.is_running(from) and from == sender and to == target and body is :kill
+    :receive(signal) => node.is_next(signal) and says(signal, sender, target, body)
+    else => false
+  }
+}
+
+// Returns the task whose own exit this call reports.
+spec fn Call.reporter(self) -> TaskId? {
+  if self is :exit(task, _) { task } else { none }
+}
+
+// Makes any calls, and returns how often a task was stopped. That's never twice.
+pub fn count_stops(edit node: Node<Text>, task: TaskId, calls: [Call]) -> Int {
+  proved require node.is_valid() and node.is_running(task)
+  claim 0 <= result <= 1
+
+  var count = 0
+  for call in calls {
+    invariant node.is_valid()
+    invariant if node.is_running(task) {
+      count == 0
+    } else {
+      node.has_ended(task) and 0 <= count <= 1
+    }
+
+    count += apply(edit node, call).stops.count(stop => stop.task == task)
+  }
+
+  count
 }
 
 // Whether a task is stopped or told because of a link to another.

@@ -1,12 +1,30 @@
 // A law that's proved could still be about runs in which nothing happens. These show that it isn't.
 
-import ./tests/helpers { boom, connected_nodes, new_node }
+import ./tests/helpers { boom, connected_nodes, new_node, stopped }
 
 test "a watched task's exit is counted as one firing" {
   var node = new_node()
   watcher = node.spawn()
   target = node.spawn()
   expect watch(edit node, watcher, target, [:exit(target, boom), :exit(target, boom)]).1 == 1
+}
+
+test "a kill reaches a task that traps exits, from its own node or another" {
+  var (left, right) = connected_nodes()
+  near = left.spawn()
+  target = left.spawn(traps_exits: true)
+  _ = left.monitor(near, target)
+  signal = right.kill(right.spawn(), target).signals[0]
+  effects = call_once(edit left, each(:kill(near, target), :receive(signal)))
+  expect stopped(effects) == [target] and effects.notices.size == 1
+}
+
+test "a task that's asked to end and then killed is counted as stopped once" {
+  var node = new_node()
+  sender = node.spawn()
+  target = node.spawn(each(true, false))
+  calls: List<Call> = [:request_exit(sender, target, boom), :kill(sender, target)]
+  expect count_stops(edit node, target, calls) == 1
 }
 
 test "a task outlives the crash of one that it has unlinked from" {

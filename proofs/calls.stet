@@ -10,6 +10,14 @@ fn apply(edit node: Node<Text>, call: Call) -> Effects<Text> {
     if (old node).has_ended(task) { node.has_ended(task) }
   }
 
+  claim node.listed_once(old node, result.stops, call.reporter())
+  claim every stop in result.stops { is_deserved(old node, call, stop) }
+  claim every sender: TaskId, target: TaskId {
+    if call.brings(old node, sender, target, :kill) {
+      not node.is_running(target) and node.fired_once(old node, result.notices)
+    }
+  }
+
   // A monitor fires just as it stops being pending, and is never pending again.
   claim every m: Monitor {
     if (old node).has_made(m) {
