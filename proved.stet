@@ -47,6 +47,8 @@ pub fn watch(
     invariant node.is_valid() and node.has_made(monitor)
     invariant node.is_running(watcher) or node.has_ended(watcher)
     invariant if node.is_pending(monitor) { fired == 0 } else { 0 <= fired <= 1 }
+
+    // The prover can find this one, but it's why a monitor is never lost.
     invariant if node.is_running(watcher) and not calls[..at].any(each => each.removes(monitor)) {
       fired == 1 or node.is_pending(monitor)
     }
