@@ -40,8 +40,10 @@ tell <1.1> about <1.2>
 | Call | What it reports |
 |-|-|
 | `spawn(traps_exits)` | A new task, whose id it returns. |
-| `set_traps_exits(task, on)` | A task that traps exits gets a notice where another would be stopped. It's told of normal exits too. |
+| `set_traps_exits(task, on)` | A task that traps exits gets a notice where a link or a request would stop another. It's told of normal exits too. |
 | `exit(task, reason)` | A task ended, with `:normal` or `:failed(r)`. Reporting it again does nothing. |
+| `request_exit(sender, target, reason)` | A task asked any task to end. A target that traps exits gets a notice and runs on. Any other is stopped with that reason, unless it's `:normal`. |
+| `kill(sender, target)` | A task killed any task, which is stopped with `:killed` even if it traps exits. |
 | `link(task, other)`, `unlink(task, other)` | A two-way link was made or removed. |
 | `monitor(watcher, target)`, `demonitor(monitor)` | A one-way monitor was made or removed. Each call of `monitor` returns a new one. |
 | `register(task, name)`, `unregister(name)` | A name on this node was taken or freed. `find(name)` looks it up. |
@@ -51,15 +53,23 @@ tell <1.1> about <1.2>
 `is_running`, `traps_exits`, `is_linked`, `is_pending` and `is_connected` read the state. A call that
 is refused fails with a `Refusal`, and changes nothing.
 
-A notice's `kind` is `:exit`, `:down(monitor)` or `:link_failed`. **Linking to a task that's gone or
-unreachable doesn't stop the caller,** unlike in Erlang. The caller gets `:link_failed`, even if
-it doesn't trap exits. [NOTES.md](NOTES.md) says why. A link to another node's task counts as made
-until that node answers, so a connection that's lost meanwhile does stop the caller, and an unlink
-from that task removes the link with no notice.
+A stop's `kind` is `:link`, `:request` or `:kill`. A notice's `kind` is `:exit`, `:down(monitor)`,
+`:exit_request` or `:link_failed`.
+
+**Linking to a task that's gone or unreachable doesn't stop the caller,** unlike in Erlang. The
+caller gets `:link_failed`, even if it doesn't trap exits. [NOTES.md](NOTES.md) says why. A link to
+another node's task counts as made until that node answers, so a connection that's lost meanwhile
+does stop the caller, and an unlink from that task removes the link with no notice.
 
 To spawn a linked task, call `spawn` and then `link(child, parent)` on the child's node, before the
 child runs. If the parent crashes before that link reaches it, the child only gets `:link_failed`,
 and runs on unless you end it.
+
+To shut a worker down, `monitor` it, `unlink` from it and call `request_exit`. If the monitor hasn't
+fired when you've waited long enough, `kill` it. The demo's `shut_down` does this. Neither call needs a
+link or gets a reply, and neither does anything if the target is gone or unreachable. A sender that's
+still linked to its target may be among the stops. Only the call has the power to kill: the reason
+`:killed` is trapped like any other.
 
 Each stop and notice has its own copy of the reason. If yours is large or can't be copied, use a
 `Frozen<T>`.
@@ -71,11 +81,14 @@ Each stop and notice has its own copy of the reason. If yours is large or can't 
 - Give a connection the same number at both ends, above the `last_connection` of each.
 - Send each signal to `signal.to.node`, in order. A signal can be written as bytes or JSON if your
   reason can. A repeat, or a signal from a lost connection, is ignored, and one that skips ahead is
-  refused. Checking that it really came from `signal.from.node` is up to you.
+  refused. Checking that it really came from `signal.from.node` is up to you, and a peer's task can
+  kill any of yours.
 - Keep tasks' ordinary messages in that same order. Otherwise a monitor can fire before its target's
   last message arrives, and a late unlink can remove a link that its sender has since asked for by
   message.
 - If a signal can't be delivered, report the connection as lost, at both ends.
+- Upgrade every node before any task uses `request_exit`, `kill` or `:killed`. This version reads the
+  signals of earlier ones, but they can't read a signal that has any of those.
 
 A call's time is proportional to the tasks, links, monitors and names that it affects. A node keeps no
 record of an ended task, and one number for each former peer.
@@ -92,25 +105,36 @@ Everything here is checked with Text as the type of reasons, and is about calls 
   Nor does making a link. A link to a task that's known to be gone or unreachable gives one
   `:link_failed` notice, and so does a link that the other node turns down.
 - **Unlinking.** `unlink` removes the link, and the other task can't stop or tell this one through a
-  link until `link` is called again here, or a request arrives from its node. An unlink from a
-  connected node's task stays pending until its own acknowledgment arrives, a newer unlink replaces it
-  or the connection is lost. Meanwhile an exit from that task stops nobody and tells nobody, even if
-  the two have linked again, and a late request doesn't restore the link unless this task has linked
-  again itself. A request on a connection that's reported after the unlink makes a new link, even if
-  it was sent first.
-- **Stops.** Each task that's stopped is listed once, didn't trap exits, and was linked to the task
-  that's given as its cause. The causes lead back to the task that ended or the peer that was lost.
-  A task that has ended never runs again.
-- **Spreading.** After an abnormal exit, reported or received, a `disconnect`, or a `connect` that
-  replaces a connection, each task here that lost a link is stopped, unless it traps exits, and then
-  it's told once. A task that traps exits is told of a normal exit too. The stops and notices give
-  the reason that started it.
+  link until `link` is called again here, or a link request arrives from its node. An unlink from a
+  connected node's task stays pending until its own acknowledgment arrives, a newer unlink replaces
+  it or the connection is lost. Meanwhile an exit from that task stops nobody and tells nobody, even
+  if the two have linked again, and a late link request doesn't restore the link unless this task
+  has linked again itself. A link request on a connection that's reported after the unlink makes a
+  new link, even if it was sent first.
+- **Requests to end.** A target that traps exits when one arrives runs on, and gets one notice with
+  the sender and the reason. Any other running target is stopped with that reason, unless it's
+  normal, and then nothing happens.
+- **Kills.** A kill that reaches a running task always stops it, with `:killed`, and each monitor of
+  it fires once, here or by a signal, unless its watcher is stopped too. For a kill or a request,
+  the target's stop comes first and gives the sender as its cause. Links and unlinks make no
+  difference, nor does whether a sender on another node has ended since. If the target is gone or
+  unreachable, nothing happens.
+- **Stops.** A task that traps exits is stopped only by a kill that's aimed at it. Any other is
+  stopped only by a kill or an abnormal request that's aimed at it, or through its link to the task
+  that's given as its cause, and the stop's `kind` says which. The causes lead back to the task that
+  ended, the sender or the peer that was lost. No task is stopped twice, and one that has ended
+  never runs again.
+- **Spreading.** After an abnormal exit, reported or received, a stop by a request or a kill, a
+  `disconnect`, or a `connect` that replaces a connection, each task here that lost a link is
+  stopped, unless it traps exits, and then it's told once. A task that traps exits is told of a
+  normal exit too. The stops and notices give the reason that started it.
 - **Names.** A name has one owner at most. The names that are released are exactly those of the tasks
   that ended, once each.
-- **Signals sent.** Each call sends exactly the signals that it owes. Another node is told once of
-  each link and monitor that a task's end breaks. A monitor of a task that's gone is answered, as is
-  each unlink, and a link to a task that's gone unless that task's unlink is on its way. A
-  connection's signals are numbered with no gap and no repeat.
+- **Signals sent.** Each call sends exactly the signals that it owes. A request or a kill for a
+  connected node's task is sent once, and gets no reply. Another node is told once of each link and
+  monitor that a task's end breaks. A monitor of a task that's gone is answered, as is each unlink,
+  and a link to a task that's gone unless that task's unlink is on its way. A connection's signals
+  are numbered with no gap and no repeat.
 - **Signals received.** They're taken once each, in order. A repeat or a signal from a lost
   connection changes nothing, and one that skips ahead is refused.
 - **Nothing else changes.** Each call leaves alone the tasks, trapping, links, monitors, names and
@@ -130,12 +154,14 @@ and signals interleave, once nothing is in flight between them:
 - That both ends agree on a link after an unlink, that all news of the old link has arrived by the
   time that the unlink is acknowledged, and that a new link then works. One test tries every
   interleaving of up to six links, unlinks and crashes by two tasks.
-- The other rules from node to node: links of tasks that are spawned after the connection is made,
-  an exit that spreads over three nodes, and a connection that only one end knows is made or lost.
-  The tests compare three nodes with a plain model, and run random races with failing connections,
-  repeated and early signals, names, and changes of trapping.
-- Which `Refusal` a refused call gives, the order of notices, the encodings, and speed.
-  test/scale.stet runs chains and hubs of 500,000 tasks, at a few microseconds a task.
+- The other rules from node to node: a request or a kill all the way from its sender to another
+  node's task, links of tasks that are spawned after the connection is made, an exit that spreads
+  over three nodes, and a connection that only one end knows is made or lost. The tests compare
+  three nodes with a plain model, and run random races with failing connections, repeated and early
+  signals, names, and changes of trapping.
+- Which `Refusal` a refused call gives, the order of notices, the encodings, that earlier versions'
+  signals are still read, and speed. test/scale.stet runs chains, hubs and shutdowns of 500,000 tasks,
+  at a few microseconds a task.
 
 Overflow of the 64-bit counters is checked at run time. Nothing checks that your runtime does its
 part, such as giving each start of a node a new id.

@@ -203,7 +203,8 @@ pub fn Node.traps_exits(self, task: TaskId) -> Bool {
   @running.get(task) is some(found) and found.traps_exits
 }
 
-// A task that traps exits gets a notice when a linked task ends, and is never stopped by a link.
+// A task that traps exits gets a notice when a linked task ends, or when it's asked to end. Only a
+// kill stops it.
 pub fn Node.set_traps_exits(edit self, task: TaskId, traps_exits: Bool) fails Refusal {
   claim fails == not (old self).is_running(task)
   claim if succeeds { @traps_exits(task) == traps_exits }
