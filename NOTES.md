@@ -1,7 +1,12 @@
 # Notes
 
 ## Open questions
-None.
+1. Is it acceptable that forgetting one peer raises the connection numbers of peers that were never
+   met? A node that dropped a peer's number outright would take that peer's old signals for new ones,
+   against rule 6, and it can't tell a forgotten peer from a new one without growing, against rule 10.
+   So it keeps one number for them all (see "Forgetting peers"). The price is that a runtime can't
+   assume that a new peer starts at 1, and that forgetting a peer whose number is the largest Int
+   leaves no number for any new peer. No limit is put on numbers, since the ticket gives none.
 
 ## Rules that must always hold
 1. Every monitor that isn't removed fires exactly once when its target ends, even if the target was
@@ -12,14 +17,30 @@ None.
 4. An abnormal exit or a lost connection reaches every linked task: it stops those that don't trap
    exits, and tells those that do.
 5. A name belongs to one running task at most, and is released when that task ends.
-6. A signal that's a repeat, or is from a connection that was lost, changes nothing.
+6. A signal that's a repeat, or is from a connection that was lost, changes nothing, even if its
+   peer has been forgotten since.
 7. A task that traps exits is stopped only by a kill aimed at that very task. Any other task is
    stopped only by a kill or an abnormal request aimed at it, or through a link as in rule 4. None is
    stopped twice.
 8. A kill that reaches a running task always ends it, and its monitors fire exactly once.
 9. A request with the normal reason never stops anyone.
+10. A node's memory doesn't grow with the number of peers that it has forgotten.
+11. Forgetting a peer leaves every task, link, monitor, name and open connection as it was.
 
 ## Other rules
+### Forgetting peers
+- Forgetting a peer stops nobody, tells nobody and sends nothing. It's refused while that peer is
+  connected, and does nothing for a peer that isn't remembered or for the node's own id.
+- A peer is remembered, and counts once, from any `connect` that's accepted or any `disconnect` until
+  it's forgotten. So a late report of a loss makes a forgotten peer count again, whatever its number.
+  A node never counts itself.
+- A forgotten peer is just like one that was never met. Its tasks are unreachable, and it may connect
+  whether or not it has forgotten this node.
+- The last connection to any peer that isn't remembered is the highest that any forgotten peer had, or
+  0. Every connection up to that one counts as lost, even one that was agreed but not yet reported.
+- Forgetting takes the same time on average however many peers are remembered. When under a quarter
+  of the most that were remembered are left, one call takes longer, to give their memory back.
+
 ### Requests to end, and kills
 - A running task can ask any task to end, or kill it, on any node and including itself. Neither needs
   a link or makes one, and an unlink is no shield against either, whether or not it's finished.
@@ -66,4 +87,4 @@ None.
   can pass on the `no_task` or `no_connection` of a notice.
 - A task can have several names, and any text is a name. Registering its own name again does nothing.
 - Connection numbers start at 1. A new connection to a peer counts as the loss of the one that's open,
-  and a report that an earlier one was lost does nothing.
+  and a report that an earlier one was lost does nothing, if the peer is remembered.
