@@ -32,6 +32,10 @@ pub fn Peers.new() -> Peers { Peers {} }
 
 pub fn Peers.is_connected(self, peer: NodeId) -> Bool { @connections.has(peer) }
 
+pub fn Peers.remembers(self, peer: NodeId) -> Bool { @last_numbers.has(peer) }
+
+pub fn Peers.count(self) -> Int { @last_numbers.size }
+
 // Returns the highest number that a connection to this peer has had, or 0 if there's been none.
 pub fn Peers.last_connection(self, peer: NodeId) -> Int { @last_numbers.get(peer) else 0 }
 
@@ -44,9 +48,9 @@ pub fn Peers.open(edit self, peer: NodeId, connection: Int) {
 
 // Gives up a connection and all earlier ones, and returns whether one of those was open.
 pub fn Peers.close(edit self, peer: NodeId, connection: Int) -> Bool {
-  if connection < @last_connection(peer) { return false }
-  @last_numbers[peer] = connection
-  @connections.swap_remove(peer) is not none
+  last = @last_connection(peer)
+  @last_numbers[peer] = max(last, connection)
+  connection >= last and @connections.swap_remove(peer) is not none
 }
 
 // Adds a signal to `out` if `to` is on a connected peer. Otherwise there's nobody to tell.

@@ -7,6 +7,13 @@ pub fn Node.is_connected(self, peer: NodeId) -> Bool { @peers.is_connected(peer)
 // Returns the highest number that a connection to this peer has had, or 0 if there's been none.
 pub fn Node.last_connection(self, peer: NodeId) -> Int { @peers.last_connection(peer) }
 
+// Returns how many peers this node remembers, which are those whose connections have been reported
+// made or lost.
+pub fn Node.peer_count(self) -> Int {
+  // `disconnect` accepts this node's own id, but that doesn't make it a peer.
+  @peers.count() - if @peers.remembers(@id) { 1 } else { 0 }
+}
+
 // Reports a new connection. Both nodes have to give it the same number, which has to be above the
 // `last_connection` of each. If an earlier connection to the peer is still open, that one is lost.
 pub fn Node.connect(edit self, peer: NodeId, connection: Int) -> Effects<R> fails Refusal {
