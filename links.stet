@@ -51,6 +51,8 @@ pub type Refusal =
   // The signal overtook an earlier one, or the report of its connection. Give it again after that,
   // or else drop the connection.
   | too_early
+  // This peer can't be forgotten until its connection is reported lost.
+  | still_connected(NodeId)
 
 Refusal is Shown {
   fn text(self) -> Text {
@@ -62,6 +64,7 @@ Refusal is Shown {
       :old_connection(last) => "a new connection to that node needs a number above {last}"
       :wrong_node(node) => "the signal is for node {Int(node)}"
       :too_early => "the signal overtook an earlier one, or the report of its connection"
+      :still_connected(peer) => "node {Int(peer)} is still connected"
     }
   }
 }

@@ -18,6 +18,9 @@ type Connection {
 pub type Peers {
   // This outlives the connection, so that a lost connection's number can't be used again.
   last_numbers: Map<NodeId, Int> = Map(),
+  // The highest number of any forgotten peer. It stands in for every peer that isn't remembered,
+  // since any of them may have been forgotten, and still have signals in flight.
+  last_forgotten: Int = 0,
   connections: Map<NodeId, Connection> = Map(),
 }
 
@@ -36,8 +39,10 @@ pub fn Peers.remembers(self, peer: NodeId) -> Bool { @last_numbers.has(peer) }
 
 pub fn Peers.count(self) -> Int { @last_numbers.size }
 
-// Returns the highest number that a connection to this peer has had, or 0 if there's been none.
-pub fn Peers.last_connection(self, peer: NodeId) -> Int { @last_numbers.get(peer) else 0 }
+// Returns the highest number that a connection to this peer may have had.
+pub fn Peers.last_connection(self, peer: NodeId) -> Int {
+  @last_numbers.get(peer) else @last_forgotten
+}
 
 pub fn Peers.open(edit self, peer: NodeId, connection: Int) {
   require connection > @last_connection(peer)
@@ -51,6 +56,13 @@ pub fn Peers.close(edit self, peer: NodeId, connection: Int) -> Bool {
   last = @last_connection(peer)
   @last_numbers[peer] = max(last, connection)
   connection >= last and @connections.swap_remove(peer) is not none
+}
+
+pub fn Peers.forget(edit self, peer: NodeId) {
+  require not @is_connected(peer)
+
+  last = @last_numbers.swap_remove(peer) else return
+  @last_forgotten = max(@last_forgotten, last)
 }
 
 // Adds a signal to `out` if `to` is on a connected peer. Otherwise there's nobody to tell.

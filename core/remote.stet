@@ -4,11 +4,12 @@ part of links
 
 pub fn Node.is_connected(self, peer: NodeId) -> Bool { @peers.is_connected(peer) }
 
-// Returns the highest number that a connection to this peer has had, or 0 if there's been none.
+// Returns the number that a new connection to this peer has to be above. That's its latest one's,
+// or for a peer that isn't remembered, the highest that any forgotten peer had, or else 0.
 pub fn Node.last_connection(self, peer: NodeId) -> Int { @peers.last_connection(peer) }
 
 // Returns how many peers this node remembers, which are those whose connections have been reported
-// made or lost.
+// made or lost, and that it hasn't forgotten since.
 pub fn Node.peer_count(self) -> Int {
   // `disconnect` accepts this node's own id, but that doesn't make it a peer.
   @peers.count() - if @peers.remembers(@id) { 1 } else { 0 }
@@ -94,6 +95,14 @@ pub fn Node.disconnect(edit self, peer: NodeId, connection: Int) -> Effects<R> {
   prove if (old self).is_valid() { @has_valid_ids() and @has_just_lost(ended) }
 
   @end(ended, :no_connection)
+}
+
+// Drops the record of a peer that isn't connected. The peer needn't be told, and may connect again.
+// Its lost connections stay lost, so this can raise the `last_connection` of every peer that isn't
+// remembered.
+pub fn Node.forget(edit self, peer: NodeId) fails Refusal {
+  if @is_connected(peer) { fail :still_connected(peer) }
+  if peer != @id { @peers.forget(peer) }
 }
 
 // Reports a signal from another node. A repeat does nothing, nor does one from a lost connection.

@@ -1,5 +1,13 @@
-import ../links { NodeId }
-import ./helpers { new_node }
+import ../links { Node, NodeId, Refusal, Released }
+import ./helpers {
+  boom, connect, connected_nodes, deliver, down_notice, exit_notice, kill_stop, link_failed,
+  link_stop, new_node,
+}
+
+fn lose_and_forget(edit node: Node<Text>, peer: NodeId) {
+  _ = node.disconnect(peer, node.last_connection(peer))
+  node.forget(peer)
+}
 
 test "a peer counts once, from when a connection to it is reported made or lost" {
   var node = new_node()
@@ -17,4 +25,135 @@ test "a refused connection doesn't count, nor does the node itself" {
   expect node.connect(NodeId(2), 0) fails :old_connection(0)
   _ = node.disconnect(node.id, 9)
   expect node.peer_count() == 0 and node.last_connection(node.id) == 9
+
+  node.forget(node.id)
+  expect node.last_connection(node.id) == 9 and node.last_connection(NodeId(2)) == 0
+}
+
+test "a peer is remembered until it's forgotten, and forgetting any other does nothing" {
+  var node = new_node(1), second = new_node(2), third = new_node(3)
+  expect node.peer_count() == 0
+  connect(edit node, edit second)
+  connect(edit node, edit third)
+  expect node.peer_count() == 2
+  _ = node.disconnect(second.id, 1)
+  expect node.peer_count() == 2
+  node.forget(second.id)
+  expect node.peer_count() == 1
+
+  for id in [2, 9, 1] { node.forget(NodeId(id)) }
+  expect node.peer_count() == 1
+}
+
+test "a connected peer can't be forgotten" {
+  var (left, right) = connected_nodes()
+  a = left.spawn()
+  b = right.spawn()
+  _ = deliver(left.link(a, b), edit right)
+
+  expect left.forget(right.id) fails :still_connected(right.id)
+  expect "{Refusal.still_connected(right.id)}" == "node 2 is still connected"
+  expect left.peer_count() == 1
+  expect deliver(right.exit(b, boom), edit left).stops == [link_stop(a, b, boom)]
+}
+
+test "a forgotten peer's tasks are unreachable" {
+  var (left, right) = connected_nodes()
+  a = left.spawn(traps_exits: true)
+  b = right.spawn()
+  _ = left.link(a, b)
+  (first, _) = left.monitor(a, b)
+  expect left.disconnect(right.id, 1).notices
+    == [exit_notice(a, b, :no_connection), down_notice(first, :no_connection)]
+  left.forget(right.id)
+
+  linked = left.link(a, b)
+  expect linked.notices == [link_failed(a, b, :no_connection)] and linked.signals.is_empty()
+  (second, watched) = left.monitor(a, b)
+  expect watched.notices == [down_notice(second, :no_connection)] and watched.signals.is_empty()
+  expect left.kill(a, b).is_empty() and left.peer_count() == 0
+}
+
+test "forgetting a peer leaves names, links, monitors and other peers' signals alone" {
+  var node = new_node(1), second = new_node(2), third = new_node(3)
+
+  // The forgotten peer's number may be above that of the connection that stays open.
+  for _ in 0..each(1, 3) { connect(edit node, edit second) }
+  connect(edit node, edit third)
+  a = node.spawn()
+  c = third.spawn()
+  node.register(a, "db")
+  _ = deliver(node.link(a, c), edit third)
+  (monitor, request) = node.monitor(a, c)
+  _ = deliver(request, edit third)
+  [exit, down] = third.exit(c, boom).signals else panic("expected an exit and a down")
+
+  lose_and_forget(edit node, second.id)
+  expect node.find("db") == a and node.is_linked(a, c) and node.is_pending(monitor)
+
+  effects = node.receive(exit)
+  expect effects.stops == [link_stop(a, c, boom)]
+  expect effects.released == [Released { name: "db", task: a }]
+  expect node.receive(down).is_empty()
+}
+
+test "a forgotten peer can come back, whether or not it has forgotten this node" {
+  var (left, right) = connected_nodes()
+  lose_and_forget(edit left, right.id)
+  _ = right.disconnect(left.id, 1)
+  if each(false, true) { right.forget(left.id) }
+  connect(edit left, edit right)
+  expect left.peer_count() == 1
+
+  a = left.spawn()
+  b = right.spawn()
+  (monitor, request) = left.monitor(a, b)
+  _ = deliver(request, edit right)
+  killed = deliver(left.kill(a, b), edit right)
+  expect killed.stops == [kill_stop(b, a)]
+  expect deliver(killed, edit left).notices == [down_notice(monitor, :killed)]
+  expect not left.is_pending(monitor)
+}
+
+test "a kill from a lost connection does nothing, even after both nodes forget and reconnect" {
+  var (left, right) = connected_nodes()
+  a = left.spawn()
+  b = right.spawn()
+  stale = right.kill(b, a)
+  lose_and_forget(edit left, right.id)
+  lose_and_forget(edit right, left.id)
+  expect deliver(stale, edit left).is_empty() and left.peer_count() == 0
+  expect left.connect(right.id, 1) fails :old_connection(1)
+
+  connect(edit left, edit right)
+  expect deliver(stale, edit left).is_empty() and left.is_running(a)
+
+  // Nor has it taken the place of the new connection's first signal.
+  expect deliver(right.kill(b, a), edit left).stops == [kill_stop(a, b)]
+}
+
+test "a peer that isn't remembered has to connect above every forgotten one" {
+  var node = new_node()
+  for (id, connection) in [(2, 7), (3, 4), (4, 2)] { _ = node.disconnect(NodeId(id), connection) }
+  for id in [2, 3] { node.forget(NodeId(id)) }
+
+  peer = NodeId(each(2, 3, 9))
+  expect node.last_connection(peer) == 7 and node.last_connection(NodeId(4)) == 2
+  expect node.connect(peer, 7) fails :old_connection(7)
+  expect node.connect(peer, 8).is_empty() and node.connect(NodeId(4), 3).is_empty()
+}
+
+test "a late report of a loss makes a forgotten peer count again, and revives no connection" {
+  var node = new_node()
+  _ = node.connect(NodeId(2), 5)
+  lose_and_forget(edit node, NodeId(2))
+  expect node.disconnect(NodeId(2), each(4, 5)).is_empty()
+  expect node.peer_count() == 1 and node.last_connection(NodeId(2)) == 5
+}
+
+test "forgetting a peer with the largest number leaves no number for a new one" {
+  var node = new_node()
+  _ = node.disconnect(NodeId(2), Int.max_value())
+  node.forget(NodeId(2))
+  expect node.connect(NodeId(3), Int.max_value()) fails :old_connection(Int.max_value())
 }

@@ -13,6 +13,14 @@ pub fn connected_nodes() -> (Node<Text>, Node<Text>) {
   (left, right)
 }
 
+// Connects two nodes as a runtime would, and returns the connection's number.
+pub fn connect(edit left: Node<Text>, edit right: Node<Text>) -> ignorable Int {
+  connection = max(left.last_connection(right.id), right.last_connection(left.id)) + 1
+  _ = left.connect(right.id, connection)
+  _ = right.connect(left.id, connection)
+  connection
+}
+
 // Gives a node the one signal that a call sent.
 pub fn deliver(sent: Effects<Text>, edit node: Node<Text>) -> Effects<Text> {
   [signal] = sent.signals else panic("expected one signal, but there are {sent.signals.size}")
