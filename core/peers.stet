@@ -22,6 +22,8 @@ pub type Peers {
   // since any of them may have been forgotten, and still have signals in flight.
   last_forgotten: Int = 0,
   connections: Map<NodeId, Connection> = Map(),
+  // The most peers that `forget` has found, since the last `shrink`.
+  peak_count: Int = 0,
 }
 
 pub type Arrival =
@@ -61,8 +63,21 @@ pub fn Peers.close(edit self, peer: NodeId, connection: Int) -> Bool {
 pub fn Peers.forget(edit self, peer: NodeId) {
   require not @is_connected(peer)
 
-  last = @last_numbers.swap_remove(peer) else return
+  last = @last_numbers.get(peer) else return
   @last_forgotten = max(@last_forgotten, last)
+  @peak_count = max(@peak_count, @count())
+  @last_numbers.swap_remove(peer)
+}
+
+// Whether it's time to shrink. That visits each peer that's left, but by now at least three have
+// been forgotten for each of those.
+pub fn Peers.is_sparse(self) -> Bool { @count() < @peak_count / 4 }
+
+// Frees the room that former peers took.
+pub fn Peers.shrink(edit self) {
+  @last_numbers.shrink_to_fit()
+  @connections.shrink_to_fit()
+  @peak_count = @count()
 }
 
 // Adds a signal to `out` if `to` is on a connected peer. Otherwise there's nobody to tell.

@@ -102,7 +102,15 @@ pub fn Node.disconnect(edit self, peer: NodeId, connection: Int) -> Effects<R> {
 // remembered.
 pub fn Node.forget(edit self, peer: NodeId) fails Refusal {
   if @is_connected(peer) { fail :still_connected(peer) }
-  if peer != @id { @peers.forget(peer) }
+  if peer == @id { return }
+  @peers.forget(peer)
+
+  // Each of these has maps with an entry for each peer, and a map keeps its room as it empties.
+  if @peers.is_sparse() {
+    @peers.shrink()
+    @links.shrink()
+    @monitors.shrink()
+  }
 }
 
 // Reports a signal from another node. A repeat does nothing, nor does one from a lost connection.

@@ -38,6 +38,9 @@ pub fn TaskIndex.remove(edit self, task: TaskId, value: V) {
   if tasks.is_empty() { @nodes.swap_remove(task.node) }
 }
 
+// Frees the room that was taken by nodes that no longer have any values.
+pub fn TaskIndex.shrink(edit self) { @nodes.shrink_to_fit() }
+
 // Returns a task's values, once each.
 pub fn TaskIndex.values_of(self, task: TaskId) -> List<V> {
   claim every value: V { result.has(value) == @has(task, value) }

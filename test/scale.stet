@@ -1,8 +1,9 @@
 // Runs the shapes that would overflow a stack or take quadratic time, each with many tasks.
 
-import links { Effects, Node, NodeId, Reason }
+import links { Effects, Node, NodeId, Reason, TaskId }
 
 const task_count = 500_000
+const peer_count = 1_000_000
 const boom: Reason<Text> = :failed("boom")
 
 fn check(holds: Bool, what: Str) {
@@ -83,6 +84,32 @@ fn remote_shutdowns() {
   }
 }
 
+fn passing_peers() {
+  var node = Node<Text>.new(NodeId(1))
+  watcher = node.spawn()
+  for id in 2..peer_count + 2 {
+    peer = NodeId(id)
+    connection = node.last_connection(peer) + 1
+    _ = node.connect(peer, connection)
+    (monitor, _) = node.monitor(watcher, TaskId { node: peer, number: 1 })
+    notices = node.disconnect(peer, connection).notices
+    check(notices.size == 1 and notices[0].kind == :down(monitor), "the monitor to fire once")
+    check(notices[0].reason is :no_connection, "a lost connection as the reason")
+    node.forget(peer)
+  }
+
+  check(node.peer_count() == 0, "no peer to be remembered")
+}
+
+// Forgetting one peer mustn't cost a visit to each of the others.
+fn crowd_of_peers() {
+  var node = Node<Text>.new(NodeId(1))
+  for id in 2..peer_count + 2 { _ = node.disconnect(NodeId(id), 1) }
+  check(node.peer_count() == peer_count, "each peer to be remembered")
+  for id in 2..peer_count + 2 { node.forget(NodeId(id)) }
+  check(node.peer_count() == 0, "no peer to be remembered")
+}
+
 fn timed<E>(name: Str, run: fn() fails E) {
   start = Clock.monotonic()
   run()
@@ -95,4 +122,6 @@ fn main() {
   timed("lost connections", () => lost_connections())
   timed("a killed chain", () => killed_chain())
   timed("remote shutdowns", () => remote_shutdowns())
+  timed("passing peers", () => passing_peers())
+  timed("a crowd of peers", () => crowd_of_peers())
 }

@@ -1,4 +1,5 @@
-import ../links { Node, NodeId, Refusal, Released }
+import sim
+import ../links { Node, NodeId, Refusal, Released, TaskId }
 import ./helpers {
   boom, connect, connected_nodes, deliver, down_notice, exit_notice, kill_stop, link_failed,
   link_stop, new_node,
@@ -156,4 +157,51 @@ test "forgetting a peer with the largest number leaves no number for a new one" 
   _ = node.disconnect(NodeId(2), Int.max_value())
   node.forget(NodeId(2))
   expect node.connect(NodeId(3), Int.max_value()) fails :old_connection(Int.max_value())
+}
+
+// Returns the size of a copy, whose hash tables are as large as the node's own.
+fn bytes_held(node: Node<Text>) -> Int {
+  var copies = List<Node<Text>>()
+  sim.bytes_allocated(() => copies.push(node))
+}
+
+test "a node's memory doesn't grow as peers come and are forgotten" {
+  var node = new_node(1), early_bytes = 0
+  a = node.spawn()
+  for count in 1..=20_000 {
+    peer = NodeId(count + 1)
+    connection = node.last_connection(peer) + 1
+    _ = node.connect(peer, connection)
+    (monitor, _) = node.monitor(a, TaskId { node: peer, number: 1 })
+    expect node.disconnect(peer, connection).notices == [down_notice(monitor, :no_connection)]
+    node.forget(peer)
+    if count == 1_000 { early_bytes = bytes_held(node) }
+  }
+
+  expect node.peer_count() == 0 and bytes_held(node) == early_bytes
+}
+
+test "a node gives back the memory of peers that it remembered all at once" {
+  var (node, other) = connected_nodes()
+  a = node.spawn()
+  b = other.spawn()
+  _ = deliver(node.link(a, b), edit other)
+  (monitor, _) = node.monitor(a, b)
+  server = node.spawn(traps_exits: true)
+  bytes_at_first = bytes_held(node)
+
+  for id in 3..20_000 {
+    client = TaskId { node: NodeId(id), number: 1 }
+    _ = node.connect(client.node, 1)
+    _ = node.link(server, client)
+    _ = node.monitor(server, client)
+  }
+
+  expect bytes_held(node) > 100 * bytes_at_first
+
+  for id in 3..20_000 { lose_and_forget(edit node, NodeId(id)) }
+  expect node.peer_count() == 1 and bytes_held(node) < 2 * bytes_at_first
+
+  expect node.is_pending(monitor)
+  expect deliver(other.exit(b, boom), edit node).stops == [link_stop(a, b, boom)]
 }
