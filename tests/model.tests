@@ -24,6 +24,8 @@ data Model {
   monitors: List<Monitor> = [],
   names: List<(Text, TaskId)> = [],
   cuts: Set<(NodeId, NodeId)> = Set(),
+  // A node, and a peer that it has forgotten. It remembers all the others.
+  forgotten: Set<(NodeId, NodeId)> = Set(),
 }
 
 fn Model.is_cut(self, a: TaskId, b: TaskId) -> Bool { @cuts.has((a.node, b.node)) }
@@ -163,10 +165,21 @@ fn Trial.toggle_connection(edit self, a: NodeId, b: NodeId) -> Outcome {
   for (id, peer) in [(a, b), (b, a)] {
     if not @model.cuts.swap_remove((id, peer)) { @model.cuts.add((id, peer)) }
     @cluster.disconnect(id, peer)
+    @model.forgotten.swap_remove((id, peer))
   }
 
   if not @model.cuts.has((a, b)) { @cluster.connect(a, b) }
   @model.settle(:no_connection)
+}
+
+fn Trial.forget(edit self, id: NodeId, peer: NodeId) {
+  if id != peer and not @model.cuts.has((id, peer)) {
+    expect @cluster.node(id).forget(peer) fails :still_connected(peer)
+    return
+  }
+
+  @cluster.node(id).forget(peer)
+  if id != peer { @model.forgotten.add((id, peer)) }
 }
 
 // Takes a random step in both the cluster and the model, and returns what the model expects.
@@ -175,7 +188,7 @@ fn Trial.step(edit self, edit rng: random.Rng) -> Outcome {
   if @model.running.size < 8 { @spawn(node, traps_exits: rng.below(3) == 0) }
   task = rng.choice(@model.running) else panic("a task was just spawned")
   other = rng.choice(@spawned.last_items(10)) else panic("a task was just spawned")
-  match rng.below(24) {
+  match rng.below(27) {
     0..=6 => return @link(task, other)
     7..=10 => return @monitor(task, other)
     11 => return @exit(task, :normal)
@@ -188,6 +201,7 @@ fn Trial.step(edit self, edit rng: random.Rng) -> Outcome {
     19 => return @request_exit(task, other, :failed("shutdown {rng.below(100)}"))
     20 => return @request_exit(task, other, :killed)
     21 => return @kill(task, other)
+    22..=24 => @forget(node, task.node)
     else => @toggle_name(task, "name {rng.below(3)}")
   }
 
@@ -221,5 +235,10 @@ test "a cluster does what the model does" (seed: u64) {
     expect trial.spawned.all(
       task => trial.cluster.is_running(task) == trial.model.running.has(task)
     )
+
+    for node in trial.cluster.nodes {
+      forgotten = trial.model.forgotten.count(((id, _)) => id == node.id)
+      expect node.peer_count() == node_count - 1 - forgotten
+    }
   }
 }

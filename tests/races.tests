@@ -1,6 +1,6 @@
 // Tasks act while signals are in flight, signals are repeated or come early, and connections are
-// made and lost at one end before the other. There's no single right outcome then, so a Referee
-// watches for anything that the rules forbid.
+// made, lost and forgotten at one end before the other. There's no single right outcome then, so a
+// Referee watches for anything that the rules forbid.
 
 import random
 import ../links { Body, Monitor, NodeId, Notice, Reason, Released, Stop, TaskId }
@@ -197,10 +197,24 @@ fn Referee.deliver_one(edit self, from: NodeId, to: NodeId) {
 fn Referee.disturb(edit self, a: NodeId, b: NodeId, edit rng: random.Rng) {
   if a == b { return }
   @has_lost_connection = true
-  match rng.below(3) {
+  match rng.below(4) {
     0 => @cluster.disconnect(a, b)
     1 => @cluster.start_connecting(a, b)
-    else => @cluster.connect(a, b)
+    2 => @cluster.connect(a, b)
+    else => for (id, peer) in [(a, b), (b, a)] {
+      @cluster.disconnect(id, peer)
+      @check_effects()
+      @forget(id, peer)
+    }
+  }
+}
+
+fn Referee.forget(edit self, id: NodeId, peer: NodeId) {
+  edit node = @cluster.node(id)
+  if node.is_connected(peer) {
+    expect node.forget(peer) fails :still_connected(peer)
+  } else {
+    node.forget(peer)
   }
 }
 
@@ -234,14 +248,14 @@ fn Referee.step(edit self, edit rng: random.Rng, is_flaky: Bool) {
   task = rng.choice(@running()) else panic("a task was just spawned")
   other = rng.choice(@running() + @spawned.last_items(3)) else panic("a task was just spawned")
   name = names[rng.below(names.size)]
-  match rng.below(81) {
+  match rng.below(84) {
     0..=7 => @link(task, other)
     8..=11 => @unlink(task, other)
     12..=15 => @monitor(task, other)
     16 => @demonitor_one(task)
     17 => @exit(task, :normal)
     18 => @exit(task, :failed("crash {task}"))
-    19 | 20 if is_flaky => @disturb(node, task.node, edit rng)
+    19 | 20 | 41 if is_flaky => @disturb(node, task.node, edit rng)
     21 | 22 => @toggle_trapping(task)
     23..=25 => @register(task, name)
     26 => @unregister(node, name)
@@ -251,6 +265,7 @@ fn Referee.step(edit self, edit rng: random.Rng, is_flaky: Bool) {
     36 => @request_exit(task, other, :normal)
     37 => @request_exit(task, other, if rng.below(3) == 0 { :killed } else { :failed("by {task}") })
     38 => @kill(task, other)
+    39 | 40 => @forget(node, other.node)
     else => @deliver_one(node, other.node)
   }
 
