@@ -62,6 +62,14 @@ fn Runtime.connect(edit self, a: NodeId, b: NodeId) -> Int {
   connection
 }
 
+// A peer that restarts has a new id, so a node that never forgot one would grow for ever.
+fn Runtime.lose_peer(edit self, node: NodeId, peer: NodeId, connection: Int) {
+  @carry_out(@nodes[node].disconnect(peer, connection))
+  @nodes[node].forget(peer)
+  remembered = @nodes[node].peer_count().with_noun("peer", "peers")
+  Console.print("  node {Int(node)} forgets node {Int(peer)}, and remembers {remembered}")
+}
+
 // The link is made from the worker's own node before it runs, so its exit can't overtake the link.
 fn Runtime.start_worker(edit self, node: NodeId, label: Str, parent: TaskId) -> TaskId {
   worker = @spawn(node, label)
@@ -143,6 +151,6 @@ fn main() {
 
   Console.print("The connection is lost.")
   _ = runtime.start_worker(west, "worker 5", supervisor)
-  runtime.carry_out(runtime.nodes[east].disconnect(west, connection))
-  runtime.carry_out(runtime.nodes[west].disconnect(east, connection))
+  runtime.lose_peer(east, west, connection)
+  runtime.lose_peer(west, east, connection)
 }

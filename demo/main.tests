@@ -25,7 +25,9 @@ test "the demo tells its story" {
     "  tell the supervisor that worker 4 was killed (monitor)",
     "The connection is lost.",
     "  tell the supervisor that worker 5 can't be reached (link)",
+    "  node 1 forgets node 2, and remembers 0 peers",
     "  stop worker 5, since the supervisor can't be reached",
     "  the name db is free",
+    "  node 2 forgets node 1, and remembers 0 peers",
   ]
 }
