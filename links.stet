@@ -108,6 +108,7 @@ pub type Node<R: Copy + Owned> {
     demonitor,
     connect,
     disconnect,
+    forget,
     receive,
   ] { identical(@monitors, old @monitors) }
   claim every pub method except [exit, request_exit, kill, connect, disconnect, receive] {
@@ -128,6 +129,7 @@ pub type Node<R: Copy + Owned> {
     unlink,
     connect,
     disconnect,
+    forget,
     receive,
   ] { identical(@links, old @links) }
   claim every pub method except [link, receive] {
@@ -155,9 +157,12 @@ pub type Node<R: Copy + Owned> {
     demonitor,
     connect,
     disconnect,
+    forget,
     receive,
   ] { identical(@peers, old @peers) }
-  claim every pub method except [connect, disconnect] { @peers.has_same_connections(old @peers) }
+  claim every pub method except [connect, disconnect, forget] {
+    @peers.has_same_connections(old @peers)
+  }
   claim every pub method except [connect, disconnect, receive] {
     @peers.has_received_same(old @peers)
   }
@@ -182,7 +187,11 @@ pub type Node<R: Copy + Owned> {
 pub fn Node.new(id: NodeId) -> Node<R> {
   claim result.is_valid() and result.id == id
   claim every task: TaskId { not result.is_reachable(task) }
-  claim every peer: NodeId { result.last_connection(peer) == 0 }
+  claim every peer: NodeId {
+    result.last_connection(peer) == 0 and not result.remembers(peer)
+  }
+
+  claim result.peer_count() == 0
 
   Node { id }
 }

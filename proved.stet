@@ -25,6 +25,7 @@ pub type Call =
   | unregister(Text)
   | connect(NodeId, Int)
   | disconnect(NodeId, Int)
+  | forget(NodeId)
   | receive(Signal<Text>)
 
 // Makes a monitor and then any calls, and returns how often it fired. That's never twice. If its

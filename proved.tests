@@ -50,6 +50,15 @@ test "the wait for an unlink lasts through a new link, an old exit and another a
   expect left.is_running(a) and left.is_linked(a, b)
 }
 
+test "a monitor has fired once when its target's node is lost, forgotten and met again" {
+  var (left, right) = connected_nodes()
+  watcher = left.spawn()
+  calls: List<Call> = [:disconnect(right.id, 1), :forget(right.id), :connect(right.id, 2)]
+  count = each(2, 3)
+  expect watch(edit left, watcher, right.spawn(), calls[..count]).1 == 1
+  expect left.peer_count() == count - 2
+}
+
 test "two nodes pass on an exit, and fall quiet only when all has arrived" {
   var left = new_node(1), right = new_node(2)
   a = left.spawn()

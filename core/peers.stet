@@ -25,6 +25,10 @@ pub type Peers {
   // The most peers that `forget` has found, since the last `shrink`.
   peak_count: Int = 0,
 }
+  // So forgetting one peer can't change the number of another's open connection.
+  claim every peer: NodeId {
+    if @connections.has(peer) { @last_numbers.has(peer) }
+  }
 
 pub type Arrival =
   | next
@@ -56,15 +60,15 @@ pub fn Peers.open(edit self, peer: NodeId, connection: Int) {
 // Gives up a connection and all earlier ones, and returns whether one of those was open.
 pub fn Peers.close(edit self, peer: NodeId, connection: Int) -> Bool {
   last = @last_connection(peer)
+  if connection < last and @remembers(peer) { return false }
   @last_numbers[peer] = max(last, connection)
-  connection >= last and @connections.swap_remove(peer) is not none
+  @connections.swap_remove(peer) is not none
 }
 
 pub fn Peers.forget(edit self, peer: NodeId) {
-  require not @is_connected(peer)
+  require @remembers(peer) and not @is_connected(peer)
 
-  last = @last_numbers.get(peer) else return
-  @last_forgotten = max(@last_forgotten, last)
+  @last_forgotten = max(@last_forgotten, @last_numbers[peer])
   @peak_count = max(@peak_count, @count())
   @last_numbers.swap_remove(peer)
 }
@@ -203,8 +207,9 @@ pub spec fn Peers.has_numbered_on<R: Copy + Owned>(
 }
 
 pub spec fn Peers.has_same_connections(self, other: Peers) -> Bool {
-  every peer: NodeId {
+  @count() == other.count() and every peer: NodeId {
     @is_connected(peer) == other.is_connected(peer)
+      and @remembers(peer) == other.remembers(peer)
       and @last_connection(peer) == other.last_connection(peer)
   }
 }

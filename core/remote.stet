@@ -20,7 +20,10 @@ pub fn Node.peer_count(self) -> Int {
 pub fn Node.connect(edit self, peer: NodeId, connection: Int) -> Effects<R> fails Refusal {
   claim fails == (peer == @id or connection <= (old self).last_connection(peer))
   claim if succeeds { @is_connected(peer) and @last_connection(peer) == connection }
-  claim if succeeds { @peers.received_from(peer) == 0 }
+  claim if succeeds {
+    @peers.received_from(peer) == 0 and @has_counted(old self, peer)
+  }
+
   claim every a: TaskId, b: TaskId {
     if succeeds and b.node == peer { @awaited_ack(a, b) is none }
   }
@@ -72,8 +75,12 @@ pub fn Node.connect(edit self, peer: NodeId, connection: Int) -> Effects<R> fail
 // each of the peer's tasks had ended with `no_connection`. A later connection is left alone.
 pub fn Node.disconnect(edit self, peer: NodeId, connection: Int) -> Effects<R> {
   claim @has_lost(peer, connection) and @has_kept_other_connections(old self, peer)
+  claim @has_counted(old self, peer)
+  claim @last_connection(peer) == max(connection, (old self).last_connection(peer))
   claim if connection < (old self).last_connection(peer) {
-    identical(self, old self) and result.is_empty()
+    result.is_empty()
+      and identical(self, Node { ..old self, peers: @peers })
+      and if (old @peers).remembers(peer) { identical(self, old self) }
   }
 
   claim are_by_links(result.stops)
@@ -101,8 +108,39 @@ pub fn Node.disconnect(edit self, peer: NodeId, connection: Int) -> Effects<R> {
 // Its lost connections stay lost, so this can raise the `last_connection` of every peer that isn't
 // remembered.
 pub fn Node.forget(edit self, peer: NodeId) fails Refusal {
+  spec is_dropped = (old self).remembers(peer) and not (old self).is_connected(peer)
+
+  claim fails == (old self).is_connected(peer)
+  claim if not is_dropped { identical(self, old self) }
+  claim every p: NodeId {
+    @remembers(p) == ((old self).remembers(p) and not (is_dropped and p == peer))
+  }
+
+  claim @peer_count() == (old self).peer_count() - if is_dropped { 1 } else { 0 }
+
+  // It's then just like a peer that was never met, and no number rises further than it has to.
+  claim every p: NodeId {
+    was = (old self).last_connection(p)
+    if is_dropped and p != @id and not (old self).remembers(p) {
+      @last_connection(p) == max(was, (old self).last_connection(peer))
+        and @last_connection(p) == @last_connection(peer)
+    }
+  }
+
+  // Every task, link, monitor, name and open connection is as it was.
+  claim identical(self, Node { ..old self, links: @links, monitors: @monitors, peers: @peers })
+  claim every a: TaskId, b: TaskId { @is_linked(a, b) == (old self).is_linked(a, b) }
+  claim every m: Monitor { @is_pending(m) == (old self).is_pending(m) }
+  claim every p: NodeId {
+    @is_connected(p) == (old self).is_connected(p)
+      and if @is_connected(p) or @remembers(p) {
+        @last_connection(p) == (old self).last_connection(p)
+          and @signals_sent(p) == (old self).signals_sent(p)
+      }
+  }
+
   if @is_connected(peer) { fail :still_connected(peer) }
-  if peer == @id { return }
+  if peer == @id or not @peers.remembers(peer) { return }
   @peers.forget(peer)
 
   // Each of these has maps with an entry for each peer, and a map keeps its room as it empties.

@@ -66,6 +66,15 @@ pub spec fn Node.has_kept_other_tasks(self, before: Node<R>, task: TaskId) -> Bo
   }
 }
 
+pub spec fn Node.remembers(self, peer: NodeId) -> Bool { peer != @id and @peers.remembers(peer) }
+
+// Whether a peer is now remembered, and has been counted if it wasn't before.
+pub spec fn Node.has_counted(self, before: Node<R>, peer: NodeId) -> Bool {
+  is_new = peer != @id and not before.remembers(peer)
+  @remembers(peer) == (peer != @id)
+    and @peer_count() == before.peer_count() + if is_new { 1 } else { 0 }
+}
+
 pub spec fn Node.has_kept_other_connections(self, before: Node<R>, peer: NodeId) -> Bool {
   (every a: TaskId, b: TaskId {
     if b.node != peer {
@@ -75,6 +84,7 @@ pub spec fn Node.has_kept_other_connections(self, before: Node<R>, peer: NodeId)
     and every p: NodeId {
       if p != peer {
         @is_connected(p) == before.is_connected(p)
+          and @remembers(p) == before.remembers(p)
           and @last_connection(p) == before.last_connection(p)
           and @peers.received_from(p) == before.peers.received_from(p)
       }

@@ -117,6 +117,7 @@ fn apply(edit node: Node<Text>, call: Call) -> Effects<Text> {
       :unregister(name) => node.unregister(name)
       :connect(peer, connection) => out = node.connect(peer, connection)
       :disconnect(peer, connection) => out = node.disconnect(peer, connection)
+      :forget(peer) => node.forget(peer)
       :receive(signal) => out = node.receive(signal)
     }
   } catch _ {}
