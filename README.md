@@ -48,10 +48,12 @@ tell <1.1> about <1.2>
 | `monitor(watcher, target)`, `demonitor(monitor)` | A one-way monitor was made or removed. Each call of `monitor` returns a new one. |
 | `register(task, name)`, `unregister(name)` | A name on this node was taken or freed. `find(name)` looks it up. |
 | `connect(peer, number)`, `disconnect(peer, number)` | A connection was made or lost. Each link and monitor that crossed a lost one ends with `:no_connection`. |
+| `forget(peer)` | The runtime is done with a former peer, so the node drops its record. It's refused with `:still_connected` until the loss is reported. The peer needn't be told, and may come back. |
 | `receive(signal)` | A signal came from another node. |
 
-`is_running`, `traps_exits`, `is_linked`, `is_pending` and `is_connected` read the state. A call that
-is refused fails with a `Refusal`, and changes nothing.
+`is_running`, `traps_exits`, `is_linked`, `is_pending` and `is_connected` read the state, and
+`peer_count` says how many peers the node remembers. A call that is refused fails with a `Refusal`, and
+changes nothing.
 
 A stop's `kind` is `:link`, `:request` or `:kill`. A notice's `kind` is `:exit`, `:down(monitor)`,
 `:exit_request` or `:link_failed`.
@@ -79,6 +81,13 @@ Each stop and notice has its own copy of the reason. If yours is large or can't 
   already in a mailbox isn't taken back by `unlink` or `demonitor`.
 - Give a node a new `NodeId` each time that it starts.
 - Give a connection the same number at both ends, above the `last_connection` of each.
+- `forget` a peer after your last report of its loss, or the node keeps a number for it for ever. A
+  later `disconnect` makes the node remember it again.
+- If you forget peers, don't assume that a new one starts at 1. So that a forgotten peer's old signals
+  stay harmless, the `last_connection` of every peer that isn't remembered is the highest that any
+  forgotten peer had. That can rise during a handshake, so report a number as soon as you choose it,
+  and start again if `connect` is refused with `:old_connection`. Don't use or accept a number near the
+  largest Int, since forgetting that peer would leave none for new ones.
 - Send each signal to `signal.to.node`, in order. A signal can be written as bytes or JSON if your
   reason can. A repeat, or a signal from a lost connection, is ignored, and one that skips ahead is
   refused. Checking that it really came from `signal.from.node` is up to you, and a peer's task can
@@ -91,7 +100,10 @@ Each stop and notice has its own copy of the reason. If yours is large or can't 
   signals of earlier ones, but they can't read a signal that has any of those.
 
 A call's time is proportional to the tasks, links, monitors and names that it affects. A node keeps no
-record of an ended task, and one number for each former peer.
+record of an ended task, one number for each former peer that it remembers, and one for all those that
+it has forgotten. It does keep room for the most tasks, links, monitors and names that it has had at
+once. `forget` takes constant time on average: when three quarters of the peers have gone, one call
+frees their room, which took under 10 ms with a million.
 
 ## What's proved
 Everything here is checked with Text as the type of reasons, and is about calls that return.
@@ -136,7 +148,12 @@ Everything here is checked with Text as the type of reasons, and is about calls 
   and a link to a task that's gone unless that task's unlink is on its way. A connection's signals
   are numbered with no gap and no repeat.
 - **Signals received.** They're taken once each, in order. A repeat or a signal from a lost
-  connection changes nothing, and one that skips ahead is refused.
+  connection changes nothing, and one that skips ahead is refused. A lost connection stays lost, even
+  if its peer is forgotten and comes back.
+- **Forgetting.** It's refused exactly when the peer is connected, and leaves every task, link, monitor,
+  name and open connection as it was. The peer then has the same `last_connection` as one that was
+  never met. Forgetting a peer that isn't remembered, or the node's own id, changes nothing. A peer
+  counts once in `peer_count`, from a `connect` or a `disconnect` until it's forgotten.
 - **Nothing else changes.** Each call leaves alone the tasks, trapping, links, monitors, names and
   connections that it isn't about, and a refused call changes nothing. No link, monitor or name
   outlives a task of this node, or a connection that was reported lost.
@@ -157,11 +174,14 @@ and signals interleave, once nothing is in flight between them:
 - The other rules from node to node: a request or a kill all the way from its sender to another
   node's task, links of tasks that are spawned after the connection is made, an exit that spreads
   over three nodes, and a connection that only one end knows is made or lost. The tests compare
-  three nodes with a plain model, and run random races with failing connections, repeated and early
-  signals, names, and changes of trapping.
+  three nodes with a plain model, and run random races with failing connections, forgotten peers,
+  repeated and early signals, names, and changes of trapping.
+- That a node's memory doesn't grow with the peers that it has forgotten. The tests measure it with
+  20,000 peers. Measured by hand, a process held 0.4 MB both after 1,000 had come and gone in turn and
+  after a million.
 - Which `Refusal` a refused call gives, the order of notices, the encodings, that earlier versions'
   signals are still read, and speed. test/scale.stet runs chains, hubs and shutdowns of 500,000 tasks,
-  at a few microseconds a task.
+  at a few microseconds a task, and forgets a million peers.
 
 Overflow of the 64-bit counters is checked at run time. Nothing checks that your runtime does its
 part, such as giving each start of a node a new id.
