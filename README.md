@@ -106,7 +106,8 @@ once. `forget` takes constant time on average: when three quarters of the peers 
 frees their room, which took under 10 ms with a million.
 
 ## What's proved
-Everything here is checked with Text as the type of reasons, and is about calls that return.
+Everything here is proved with Text as the type of reasons, and is about calls that return. Nothing is
+proved about memory or time.
 
 **On one node,** whatever calls it's given and whatever signals its peers send:
 - **Monitors.** While its watcher runs, a monitor that isn't removed fires exactly once: when its
@@ -114,15 +115,16 @@ Everything here is checked with Text as the type of reasons, and is about calls 
   node already knows that the target is gone or unreachable, it fires at once. A removed monitor
   never fires.
 - **Normal exits.** A normal exit stops no other task, whether it's reported or arrives as a signal.
-  Nor does making a link. A link to a task that's known to be gone or unreachable gives one
-  `:link_failed` notice, and so does a link that the other node turns down.
-- **Unlinking.** `unlink` removes the link, and the other task can't stop or tell this one through a
-  link until `link` is called again here, or a link request arrives from its node. An unlink from a
-  connected node's task stays pending until its own acknowledgment arrives, a newer unlink replaces
-  it or the connection is lost. Meanwhile an exit from that task stops nobody and tells nobody, even
-  if the two have linked again, and a late link request doesn't restore the link unless this task
-  has linked again itself. A link request on a connection that's reported after the unlink makes a
-  new link, even if it was sent first.
+  But if its connection is lost before it arrives, that loss is abnormal, and can stop a linked task.
+- **Linking.** Making a link stops nobody. A link to a task that's known to be gone or unreachable
+  gives one `:link_failed` notice, and so does a link that the other node turns down.
+- **Unlinking.** After `unlink`, the other task can't stop or tell this one through a link, until
+  `link` is called again here, or a link request arrives from its node.
+- **Late signals.** An unlink from a connected node's task is pending until that node acknowledges it,
+  a newer unlink replaces it or the connection is lost. Meanwhile that task's exit is ignored, even if
+  the two have linked again. So is its link request, unless this task has linked again itself. This
+  only covers the connection that was open at the unlink: a link request on one that's reported later
+  makes a new link, even if it was sent first.
 - **Requests to end.** A target that traps exits when one arrives runs on, and gets one notice with
   the sender and the reason. Any other running target is stopped with that reason, unless it's
   normal, and then nothing happens.
@@ -142,18 +144,19 @@ Everything here is checked with Text as the type of reasons, and is about calls 
   normal exit too. The stops and notices give the reason that started it.
 - **Names.** A name has one owner at most. The names that are released are exactly those of the tasks
   that ended, once each.
-- **Signals sent.** Each call sends exactly the signals that it owes. A request or a kill for a
-  connected node's task is sent once, and gets no reply. Another node is told once of each link and
-  monitor that a task's end breaks. A monitor of a task that's gone is answered, as is each unlink,
-  and a link to a task that's gone unless that task's unlink is on its way. A connection's signals
-  are numbered with no gap and no repeat.
-- **Signals received.** They're taken once each, in order. A repeat or a signal from a lost
-  connection changes nothing, and one that skips ahead is refused. A lost connection stays lost, even
-  if its peer is forgotten and comes back.
+- **Signals sent.** Each call sends exactly the signals that it owes, and a connection's signals are
+  numbered with no gap and no repeat. A request or a kill for a connected node's task is sent once,
+  and gets no reply. Another node is told once of each link and monitor that a task's end breaks. Each
+  unlink is acknowledged. A monitor or a link that finds its target gone is answered, except for a
+  link that the target's own unlink is about to cancel.
+- **Signals received.** They're taken once each, in order, and one that skips ahead is refused. A
+  repeat changes nothing, nor does a signal from a connection that this node has reported lost. A lost
+  connection stays lost, even if its peer is forgotten and comes back.
 - **Forgetting.** It's refused exactly when the peer is connected, and leaves every task, link, monitor,
-  name and open connection as it was. The peer then has the same `last_connection` as one that was
-  never met. Forgetting a peer that isn't remembered, or the node's own id, changes nothing. A peer
-  counts once in `peer_count`, from a `connect` or a `disconnect` until it's forgotten.
+  name and open connection on this node as it was. It doesn't reset the peer's `last_connection`: all
+  peers that aren't remembered share one, which rises to this peer's if that's higher. Forgetting a
+  peer that isn't remembered, or the node's own id, changes nothing. A peer counts once in
+  `peer_count`, from a `connect` or a `disconnect` until it's forgotten.
 - **Nothing else changes.** Each call leaves alone the tasks, trapping, links, monitors, names and
   connections that it isn't about, and a refused call changes nothing. No link, monitor or name
   outlives a task of this node, or a connection that was reported lost.
@@ -177,8 +180,9 @@ and signals interleave, once nothing is in flight between them:
   three nodes with a plain model, and run random races with failing connections, forgotten peers,
   repeated and early signals, names, and changes of trapping.
 - That a node's memory doesn't grow with the peers that it has forgotten. The tests measure it with
-  20,000 peers. Measured by hand, a process held 0.4 MB both after 1,000 had come and gone in turn and
-  after a million.
+  20,000 peers, but only where one task deals with them all, and keeps no other link or monitor.
+  Measured by hand in that case, a process held 0.4 MB both after 1,000 had come and gone in turn and
+  after a million. [REVIEWS.md](REVIEWS.md) has a case with many tasks in which it did grow.
 - Which `Refusal` a refused call gives, the order of notices, the encodings, that earlier versions'
   signals are still read, and speed. test/scale.stet runs chains, hubs and shutdowns of 500,000 tasks,
   at a few microseconds a task, and forgets a million peers.
