@@ -1,13 +1,7 @@
-import sim
-import ../links { Node, NodeId, Refusal, Released, TaskId }
+import ../links { NodeId, Refusal, Released, TaskId }
 import ./helpers {
-  boom, connect, connected_nodes, deliver, down_notice, exit_notice, kill_stop, link_failed,
-  link_stop, new_node,
-}
-
-fn lose_and_forget(edit node: Node<Text>, peer: NodeId) {
-  _ = node.disconnect(peer, node.last_connection(peer))
-  node.forget(peer)
+  boom, bytes_held, connect, connected_nodes, deliver, down_notice, exit_notice, kill_stop,
+  link_failed, link_stop, lose_and_forget, new_node,
 }
 
 test "a peer counts once, from when a connection to it is reported made or lost" {
@@ -157,12 +151,6 @@ test "forgetting a peer with the largest number leaves no number for a new one" 
   _ = node.disconnect(NodeId(2), Int.max_value())
   node.forget(NodeId(2))
   expect node.connect(NodeId(3), Int.max_value()) fails :old_connection(Int.max_value())
-}
-
-// Returns the size of a copy, whose hash tables are as large as the node's own.
-fn bytes_held(node: Node<Text>) -> Int {
-  var copies = List<Node<Text>>()
-  sim.bytes_allocated(() => copies.push(node))
 }
 
 test "a node's memory doesn't grow as peers come and are forgotten" {

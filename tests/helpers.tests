@@ -1,3 +1,4 @@
+import sim
 import ../links { Effects, Monitor, Node, NodeId, Notice, Reason, Stop, TaskId }
 
 pub const boom: Reason<Text> = :failed("boom")
@@ -19,6 +20,17 @@ pub fn connect(edit left: Node<Text>, edit right: Node<Text>) -> ignorable Int {
   _ = left.connect(right.id, connection)
   _ = right.connect(left.id, connection)
   connection
+}
+
+pub fn lose_and_forget(edit node: Node<Text>, peer: NodeId) {
+  _ = node.disconnect(peer, node.last_connection(peer))
+  node.forget(peer)
+}
+
+// Returns the size of a copy, whose hash tables are as large as the node's own.
+pub fn bytes_held(node: Node<Text>) -> Int {
+  var copies = List<Node<Text>>()
+  sim.bytes_allocated(() => copies.push(node))
 }
 
 // Gives a node the one signal that a call sent.
