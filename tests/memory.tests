@@ -1,7 +1,7 @@
 // In each of these, a node has a crowd of something in each of many turns, but never two at once.
 
-import ../links { Node, NodeId, TaskId }
-import ./helpers { bytes_held, lose_and_forget, new_node }
+import ../links { Node, NodeId, Signal, TaskId }
+import ./helpers { bytes_held, connect, deliver, lose_and_forget, new_node }
 
 const turns = 1_000
 const crowd_size = 1_000
@@ -48,6 +48,61 @@ test "memory doesn't grow with waves of local tasks" {
   run_waves(how, (edit node, worker) => {
     crowd = List.filled_by(crowd_size, _ => node.spawn())
     for task in crowd { tie(edit node, how, worker, task) }
+    for task in crowd { _ = node.exit(task, :normal) }
+  })
+}
+
+test "memory doesn't grow with bursts of unlinks on open connections" {
+  var node = new_node()
+  a = node.spawn()
+  for id in 2..turns + 2 {
+    var peer = new_node(id), acks = List<Signal<Text>>()
+    connect(edit node, edit peer)
+    crowd = List.filled_by(crowd_size, _ => peer.spawn())
+    for task in crowd { _ = deliver(node.link(a, task), edit peer) }
+    for task in crowd {
+      acks.extend(deliver(node.unlink(a, task), edit peer).signals)
+    }
+
+    for ack in acks { _ = node.receive(ack) }
+  }
+
+  expect bytes_held(node) < megabyte and node.peer_count() == turns
+}
+
+test "memory doesn't grow with bursts of a peer's tasks" {
+  var node = new_node(), residents = List<TaskId>()
+  a = node.spawn()
+  for id in 2..turns + 2 {
+    var peer = new_node(id)
+    connect(edit node, edit peer)
+    resident = peer.spawn()
+    residents.push(resident)
+    crowd = List.filled_by(crowd_size, _ => peer.spawn())
+    for task in [resident] + crowd { _ = deliver(peer.link(task, a), edit node) }
+    for task in crowd { _ = deliver(peer.exit(task, :normal), edit node) }
+  }
+
+  expect bytes_held(node) < megabyte and residents.all(task => node.is_linked(a, task))
+}
+
+test "memory doesn't grow with bursts of one task's names" {
+  var node = new_node()
+  tasks = List.filled_by(turns, _ => node.spawn())
+  for task in tasks { node.register(task, "{task}") }
+  names = List.filled_by(crowd_size, at => "name {at}")
+  for task in tasks {
+    for name in names { node.register(task, name) }
+    for name in names { node.unregister(name) }
+  }
+
+  expect bytes_held(node) < megabyte and tasks.all(task => node.find("{task}") == task)
+}
+
+test "memory doesn't grow with bursts of one task's watchers" {
+  run_waves(:monitor, (edit node, worker) => {
+    crowd = List.filled_by(crowd_size, _ => node.spawn())
+    for task in crowd { _ = node.monitor(task, worker) }
     for task in crowd { _ = node.exit(task, :normal) }
   })
 }
