@@ -24,7 +24,8 @@
    stopped twice.
 8. A kill that reaches a running task always ends it, and its monitors fire exactly once.
 9. A request with the normal reason never stops anyone.
-10. A node's memory doesn't grow with the number of peers that it has forgotten.
+10. A node's memory is in proportion to the most tasks, links, monitors, names, unacknowledged unlinks
+    and remembered peers that it has had at once.
 11. Forgetting a peer leaves every task, link, monitor, name and open connection as it was.
 
 ## Other rules
@@ -38,8 +39,7 @@
   whether or not it has forgotten this node.
 - The last connection to any peer that isn't remembered is the highest that any forgotten peer had, or
   0. Every connection up to that one counts as lost, even one that was agreed but not yet reported.
-- Forgetting takes the same time on average however many peers are remembered. When under a quarter
-  of the most that were remembered are left, one call takes longer, to give their memory back.
+- Forgetting takes the same time on average however many peers are remembered.
 
 ### Requests to end, and kills
 - A running task can ask any task to end, or kill it, on any node and including itself. Neither needs

@@ -99,11 +99,11 @@ Each stop and notice has its own copy of the reason. If yours is large or can't 
 - Upgrade every node before any task uses `request_exit`, `kill` or `:killed`. This version reads the
   signals of earlier ones, but they can't read a signal that has any of those.
 
-A call's time is proportional to the tasks, links, monitors and names that it affects. A node keeps no
-record of an ended task, one number for each former peer that it remembers, and one for all those that
-it has forgotten. It does keep room for the most tasks, links, monitors and names that it has had at
-once. `forget` takes constant time on average: when three quarters of the peers have gone, one call
-frees their room, which took under 10 ms with a million.
+On average, a call's time is proportional to the tasks, links, monitors and names that it affects. A
+node's memory is in proportion to the most tasks, links, monitors, names, unacknowledged unlinks and
+remembered peers that it has had at once, whichever tasks and peers had them. When three quarters of
+one task's or peer's share have gone, or of the peers themselves, one call takes longer, to free their
+room.
 
 ## What's proved
 Everything here is proved with Text as the type of reasons, and is about calls that return. Nothing is
@@ -179,10 +179,9 @@ and signals interleave, once nothing is in flight between them:
   over three nodes, and a connection that only one end knows is made or lost. The tests compare
   three nodes with a plain model, and run random races with failing connections, forgotten peers,
   repeated and early signals, names, and changes of trapping.
-- That a node's memory doesn't grow with the peers that it has forgotten. The tests measure it with
-  20,000 peers, but only where one task deals with them all, and keeps no other link or monitor.
-  Measured by hand in that case, a process held 0.4 MB both after 1,000 had come and gone in turn and
-  after a million. [REVIEWS.md](REVIEWS.md) has a case with many tasks in which it did grow.
+- Memory. The tests measure a node after 1,000 turns, each with a crowd of 1,000 peers, tasks, unlinks,
+  names or watchers, and after crowds that take generated steps. Measured by hand, a process held about
+  1 MB after the first of those turns, and at most 1.6 MB after the last, with 1,000 peers connected.
 - Which `Refusal` a refused call gives, the order of notices, the encodings, that earlier versions'
   signals are still read, and speed. test/scale.stet runs chains, hubs and shutdowns of 500,000 tasks,
   at a few microseconds a task, and forgets a million peers.

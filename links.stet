@@ -108,7 +108,6 @@ pub type Node<R: Copy + Owned> {
     demonitor,
     connect,
     disconnect,
-    forget,
     receive,
   ] { identical(@monitors, old @monitors) }
   claim every pub method except [exit, request_exit, kill, connect, disconnect, receive] {
@@ -129,7 +128,6 @@ pub type Node<R: Copy + Owned> {
     unlink,
     connect,
     disconnect,
-    forget,
     receive,
   ] { identical(@links, old @links) }
   claim every pub method except [link, receive] {

@@ -31,8 +31,6 @@ pub fn LinkTable.remove(edit self, a: TaskId, b: TaskId) {
   @partners.remove(b, a)
 }
 
-pub fn LinkTable.shrink(edit self) { @partners.shrink() }
-
 pub fn LinkTable.partners_of(self, task: TaskId) -> List<TaskId> {
   claim every other: TaskId { result.has(other) == @has(task, other) }
   claim every i in 0..result.size {

@@ -32,8 +32,6 @@ pub fn MonitorTable.remove(edit self, monitor: Monitor) {
   @by_task.remove(monitor.target, monitor)
 }
 
-pub fn MonitorTable.shrink(edit self) { @by_task.shrink() }
-
 // Returns the monitors whose watcher or target is this task, once each.
 pub fn MonitorTable.involving(self, task: TaskId) -> List<Monitor> {
   claim every monitor: Monitor {

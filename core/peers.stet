@@ -2,6 +2,7 @@
 // the package sees each signal once at most, in order, and never after its connection was lost.
 
 import ./ids { NodeId, TaskId }
+import ./shrinking_map { ShrinkingMap }
 import ./signal { Body, Signal }
 
 // A local task's latest unlink from a remote one, until it's acknowledged. Whatever arrives from
@@ -12,18 +13,16 @@ type Connection {
   sent: Int = 0,
   received: Int = 0,
   // The key is the local task and then the remote one.
-  unlinks: Map<(TaskId, TaskId), Unlink> = Map(),
+  unlinks: ShrinkingMap<(TaskId, TaskId), Unlink> = ShrinkingMap(),
 }
 
 pub type Peers {
   // This outlives the connection, so that a lost connection's number can't be used again.
-  last_numbers: Map<NodeId, Int> = Map(),
+  last_numbers: ShrinkingMap<NodeId, Int> = ShrinkingMap(),
   // The highest number of any forgotten peer. It stands in for every peer that isn't remembered,
   // since any of them may have been forgotten, and still have signals in flight.
   last_forgotten: Int = 0,
-  connections: Map<NodeId, Connection> = Map(),
-  // The most peers that `forget` has found, since the last `shrink`.
-  peak_count: Int = 0,
+  connections: ShrinkingMap<NodeId, Connection> = ShrinkingMap(),
 }
   // So forgetting one peer can't change the number of another's open connection.
   claim every peer: NodeId {
@@ -43,7 +42,7 @@ pub fn Peers.is_connected(self, peer: NodeId) -> Bool { @connections.has(peer) }
 
 pub fn Peers.remembers(self, peer: NodeId) -> Bool { @last_numbers.has(peer) }
 
-pub fn Peers.count(self) -> Int { @last_numbers.size }
+pub fn Peers.count(self) -> Int { @last_numbers.size() }
 
 // Returns the highest number that a connection to this peer may have had.
 pub fn Peers.last_connection(self, peer: NodeId) -> Int {
@@ -53,35 +52,25 @@ pub fn Peers.last_connection(self, peer: NodeId) -> Int {
 pub fn Peers.open(edit self, peer: NodeId, connection: Int) {
   require connection > @last_connection(peer)
 
-  @last_numbers[peer] = connection
-  @connections[peer] = Connection {}
+  @last_numbers.set(peer, connection)
+  @connections.set(peer, Connection {})
 }
 
 // Gives up a connection and all earlier ones, and returns whether one of those was open.
 pub fn Peers.close(edit self, peer: NodeId, connection: Int) -> Bool {
   last = @last_connection(peer)
   if connection < last and @remembers(peer) { return false }
-  @last_numbers[peer] = max(last, connection)
-  @connections.swap_remove(peer) is not none
+  @last_numbers.set(peer, max(last, connection))
+  was_open = @is_connected(peer)
+  @connections.remove(peer)
+  was_open
 }
 
 pub fn Peers.forget(edit self, peer: NodeId) {
   require @remembers(peer) and not @is_connected(peer)
 
-  @last_forgotten = max(@last_forgotten, @last_numbers[peer])
-  @peak_count = max(@peak_count, @count())
-  @last_numbers.swap_remove(peer)
-}
-
-// Whether it's time to shrink. That visits each peer that's left, but by now at least three have
-// been forgotten for each of those.
-pub fn Peers.is_sparse(self) -> Bool { @count() < @peak_count / 4 }
-
-// Frees the room that former peers took.
-pub fn Peers.shrink(edit self) {
-  @last_numbers.shrink_to_fit()
-  @connections.shrink_to_fit()
-  @peak_count = @count()
+  @last_forgotten = max(@last_forgotten, @last_connection(peer))
+  @last_numbers.remove(peer)
 }
 
 // Adds a signal to `out` if `to` is on a connected peer. Otherwise there's nobody to tell.
@@ -124,9 +113,8 @@ pub fn Peers.arrival<R: Copy + Owned>(self, signal: Signal<R>) -> Arrival {
 
 // Records that the next signal from a peer has been handled.
 pub fn Peers.count_received(edit self, peer: NodeId) {
-  require @is_connected(peer)
-
-  @connections[peer].received += 1
+  edit open = @connections.get(peer) else panic("only an open connection has a next signal")
+  open.received += 1
 }
 
 pub fn Peers.pending_unlink(self, local: TaskId, remote: TaskId) -> Unlink? {
@@ -143,7 +131,7 @@ pub fn Peers.start_unlink<R: Copy + Owned>(
 ) {
   edit open = @connections.get(other.node) else return
   number = open.sent + 1
-  open.unlinks[(local, other)] = Unlink { number }
+  open.unlinks.set((local, other), Unlink { number })
   @send(local, other, :unlink(number), edit out)
 }
 
@@ -156,9 +144,7 @@ pub fn Peers.note_link(edit self, local: TaskId, other: TaskId) {
 // Handles an acknowledgment. It does nothing if the task has unlinked again since.
 pub fn Peers.finish_unlink(edit self, local: TaskId, remote: TaskId, number: Int) {
   edit open = @connections.get(remote.node) else return
-  if open.unlinks.get((local, remote))?.number == number {
-    open.unlinks.swap_remove((local, remote))
-  }
+  if open.unlinks.get((local, remote))?.number == number { open.unlinks.remove((local, remote)) }
 }
 
 // Returns how many signals have been taken from the open connection to a peer.

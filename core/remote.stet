@@ -128,9 +128,7 @@ pub fn Node.forget(edit self, peer: NodeId) fails Refusal {
   }
 
   // Every task, link, monitor, name and open connection is as it was.
-  claim identical(self, Node { ..old self, links: @links, monitors: @monitors, peers: @peers })
-  claim every a: TaskId, b: TaskId { @is_linked(a, b) == (old self).is_linked(a, b) }
-  claim every m: Monitor { @is_pending(m) == (old self).is_pending(m) }
+  claim identical(self, Node { ..old self, peers: @peers })
   claim every p: NodeId {
     @is_connected(p) == (old self).is_connected(p)
       and if @is_connected(p) or @remembers(p) {
@@ -142,13 +140,6 @@ pub fn Node.forget(edit self, peer: NodeId) fails Refusal {
   if @is_connected(peer) { fail :still_connected(peer) }
   if peer == @id or not @peers.remembers(peer) { return }
   @peers.forget(peer)
-
-  // Each of these has maps with an entry for each peer, and a map keeps its room as it empties.
-  if @peers.is_sparse() {
-    @peers.shrink()
-    @links.shrink()
-    @monitors.shrink()
-  }
 }
 
 // Reports a signal from another node. A repeat does nothing, nor does one from a lost connection.

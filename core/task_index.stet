@@ -2,14 +2,17 @@
 // only as much as what crossed it.
 
 import ./ids { NodeId, TaskId }
+import ./shrinking_map { ShrinkingMap }
 
-// No inner Map or Set is left empty, so a task or a node with no values takes no memory.
-pub type TaskIndex<V: Key + Copy + Owned> { nodes: Map<NodeId, Map<Int, Set<V>>> }
+// No inner map is left empty, so a task or a node with no values takes no memory.
+pub type TaskIndex<V: Key + Copy + Owned> {
+  nodes: ShrinkingMap<NodeId, ShrinkingMap<Int, ShrinkingMap<V, ()>>>,
+}
 
 pub fn TaskIndex.new() -> TaskIndex<V> {
   claim every task: TaskId, value: V { not result.has(task, value) }
 
-  TaskIndex { nodes: Map() }
+  TaskIndex { nodes: ShrinkingMap() }
 }
 
 pub fn TaskIndex.has(self, task: TaskId, value: V) -> Bool {
@@ -23,7 +26,8 @@ pub fn TaskIndex.add(edit self, task: TaskId, value: V) {
     @has(t, v) == ((old self).has(t, v) or (t == task and v == value))
   }
 
-  @nodes.get_or_insert(task.node, Map()).get_or_insert(task.number, Set()).add(value)
+  edit tasks = @nodes.get_or_insert(task.node, ShrinkingMap())
+  tasks.get_or_insert(task.number, ShrinkingMap()).set(value, ())
 }
 
 pub fn TaskIndex.remove(edit self, task: TaskId, value: V) {
@@ -33,13 +37,10 @@ pub fn TaskIndex.remove(edit self, task: TaskId, value: V) {
 
   edit tasks = @nodes.get(task.node) else return
   edit values = tasks.get(task.number) else return
-  values.swap_remove(value)
-  if values.is_empty() { tasks.swap_remove(task.number) }
-  if tasks.is_empty() { @nodes.swap_remove(task.node) }
+  values.remove(value)
+  if values.is_empty() { tasks.remove(task.number) }
+  if tasks.is_empty() { @nodes.remove(task.node) }
 }
-
-// Frees the room that was taken by nodes that no longer have any values.
-pub fn TaskIndex.shrink(edit self) { @nodes.shrink_to_fit() }
 
 // Returns a task's values, once each.
 pub fn TaskIndex.values_of(self, task: TaskId) -> List<V> {
