@@ -212,6 +212,24 @@ fn Call.is_about(self, peer: NodeId) -> Bool {
   self is :connect(given, _) | :disconnect(given, _) and given == peer
 }
 
+// Begins a handshake, and makes any calls that don't connect, lose or forget that peer, before it
+// reports the agreed number. If that number was high enough at the start, it's accepted.
+pub fn finish_handshake(edit node: Node<Text>, peer: NodeId, calls: [Call], connection: Int) {
+  proved require node.is_valid() and peer != node.id
+  proved require not calls.any(call => call.is_about(peer) or call.forgets(peer))
+  claim succeeds == (connection > (old node).last_connection(peer))
+
+  for call in calls {
+    invariant node.is_valid() and node.last_connection(peer) == (old node).last_connection(peer)
+
+    _ = apply(edit node, call)
+  }
+
+  _ = node.connect(peer, connection)
+}
+
+spec fn Call.forgets(self, peer: NodeId) -> Bool { self is :forget(given) and given == peer }
+
 // Connects two nodes, and lets anything happen to them while their signals are in flight, short of
 // losing that connection. Once all those have arrived, no monitor is left waiting for a task that
 // has ended. Nor is a link, if both its tasks were running at the start and they never unlinked. An

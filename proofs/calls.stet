@@ -40,6 +40,12 @@ fn apply(edit node: Node<Text>, call: Call) -> Effects<Text> {
     }
   }
 
+  claim every peer: NodeId {
+    if (old node).remembers(peer) and not call.is_about(peer) and not call.forgets(peer) {
+      node.remembers(peer) and node.last_connection(peer) == (old node).last_connection(peer)
+    }
+  }
+
   // The rest, apart from the last, are for the law about two nodes.
   claim every peer: NodeId {
     if (old node).is_connected(peer) and not call.is_about(peer) {
