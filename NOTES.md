@@ -27,18 +27,20 @@
 10. A node's memory is in proportion to the most tasks, links, monitors, names, unacknowledged unlinks
     and remembered peers that it has had at once.
 11. Forgetting a peer leaves every task, link, monitor, name and open connection as it was.
+12. Forgetting one peer never spoils a handshake that has begun with another.
 
 ## Other rules
 ### Forgetting peers
 - Forgetting a peer stops nobody, tells nobody and sends nothing. It's refused while that peer is
   connected, and does nothing for a peer that isn't remembered or for the node's own id.
-- A peer is remembered, and counts once, from any `connect` that's accepted or any `disconnect` until
-  it's forgotten. So a late report of a loss makes a forgotten peer count again, whatever its number.
-  A node never counts itself.
+- A peer is remembered, and counts once, from any `begin_handshake` or `connect` that's accepted, or
+  any `disconnect`, until it's forgotten. So a late report of a loss makes a forgotten peer count again,
+  whatever its number. A node never counts itself, and refuses a handshake with itself as `own_node`.
 - A forgotten peer is just like one that was never met. Its tasks are unreachable, and it may connect
   whether or not it has forgotten this node.
 - The last connection to any peer that isn't remembered is the highest that any forgotten peer had, or
-  0. Every connection up to that one counts as lost, even one that was agreed but not yet reported.
+  0. Every connection up to that one counts as lost, even one that was agreed without
+  `begin_handshake` and isn't yet reported. `connect` doesn't insist on that call.
 - Forgetting takes the same time on average however many peers are remembered.
 
 ### Requests to end, and kills

@@ -47,6 +47,7 @@ tell <1.1> about <1.2>
 | `link(task, other)`, `unlink(task, other)` | A two-way link was made or removed. |
 | `monitor(watcher, target)`, `demonitor(monitor)` | A one-way monitor was made or removed. Each call of `monitor` returns a new one. |
 | `register(task, name)`, `unregister(name)` | A name on this node was taken or freed. `find(name)` looks it up. |
+| `begin_handshake(peer)` | The runtime has begun to agree on a connection's number with a peer. It returns the `last_connection` to tell that peer. Any open connection is left alone. |
 | `connect(peer, number)`, `disconnect(peer, number)` | A connection was made or lost. Each link and monitor that crossed a lost one ends with `:no_connection`. |
 | `forget(peer)` | The runtime is done with a former peer, so the node drops its record. It's refused with `:still_connected` until the loss is reported. The peer needn't be told, and may come back. |
 | `receive(signal)` | A signal came from another node. |
@@ -80,14 +81,16 @@ Each stop and notice has its own copy of the reason. If yours is large or can't 
 - Make one call on a Node at a time, and carry out its effects before the next. A notice that's
   already in a mailbox isn't taken back by `unlink` or `demonitor`.
 - Give a node a new `NodeId` each time that it starts.
-- Give a connection the same number at both ends, above the `last_connection` of each.
-- `forget` a peer after your last report of its loss, or the node keeps a number for it for ever. A
-  later `disconnect` makes the node remember it again.
+- Start each connection with a handshake. Call `begin_handshake` at both ends, and exchange the numbers
+  that it returns. Then give `connect` the same number at both ends, above both of those. The usual one
+  is the higher plus 1. Forgetting other peers meanwhile can't spoil it. The demo's `connect` does this.
+- `forget` a peer after your last report of its loss, or when you give up on its handshake, or the node
+  keeps a number for it for ever. A later `disconnect` makes the node remember it again. Don't forget a
+  peer while a new handshake with it is under way, since that undoes `begin_handshake`.
 - If you forget peers, don't assume that a new one starts at 1. So that a forgotten peer's old signals
   stay harmless, the `last_connection` of every peer that isn't remembered is the highest that any
-  forgotten peer had. That can rise during a handshake, so report a number as soon as you choose it,
-  and start again if `connect` is refused with `:old_connection`. Don't use or accept a number near the
-  largest Int, since forgetting that peer would leave none for new ones.
+  forgotten peer had. Don't use or accept a number near the largest Int, since forgetting that peer
+  would leave none for new ones.
 - Send each signal to `signal.to.node`, in order. A signal can be written as bytes or JSON if your
   reason can. A repeat, or a signal from a lost connection, is ignored, and one that skips ahead is
   refused. Checking that it really came from `signal.from.node` is up to you, and a peer's task can
@@ -156,7 +159,10 @@ proved about memory or time.
   name and open connection on this node as it was. It doesn't reset the peer's `last_connection`: all
   peers that aren't remembered share one, which rises to this peer's if that's higher. Forgetting a
   peer that isn't remembered, or the node's own id, changes nothing. A peer counts once in
-  `peer_count`, from a `connect` or a `disconnect` until it's forgotten.
+  `peer_count`, from a `begin_handshake`, a `connect` or a `disconnect` until it's forgotten.
+- **Handshakes.** Beginning one changes no task, link, monitor, name, open connection or
+  `last_connection`. From then on, `connect` accepts any number above the one that it returned, whatever
+  calls come between, unless they connect, disconnect or forget that same peer.
 - **Nothing else changes.** Each call leaves alone the tasks, trapping, links, monitors, names and
   connections that it isn't about, and a refused call changes nothing. No link, monitor or name
   outlives a task of this node, or a connection that was reported lost.

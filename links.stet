@@ -153,12 +153,13 @@ pub type Node<R: Copy + Owned> {
     unlink,
     monitor,
     demonitor,
+    begin_handshake,
     connect,
     disconnect,
     forget,
     receive,
   ] { identical(@peers, old @peers) }
-  claim every pub method except [connect, disconnect, forget] {
+  claim every pub method except [begin_handshake, connect, disconnect, forget] {
     @peers.has_same_connections(old @peers)
   }
   claim every pub method except [connect, disconnect, receive] {

@@ -23,6 +23,7 @@ pub type Call =
   | demonitor(Monitor)
   | register(TaskId, Text)
   | unregister(Text)
+  | begin_handshake(NodeId)
   | connect(NodeId, Int)
   | disconnect(NodeId, Int)
   | forget(NodeId)
@@ -219,8 +220,10 @@ pub fn finish_handshake(edit node: Node<Text>, peer: NodeId, calls: [Call], conn
   proved require not calls.any(call => call.is_about(peer) or call.forgets(peer))
   claim succeeds == (connection > (old node).last_connection(peer))
 
+  node.begin_handshake(peer)
   for call in calls {
     invariant node.is_valid() and node.last_connection(peer) == (old node).last_connection(peer)
+    invariant node.remembers(peer)
 
     _ = apply(edit node, call)
   }

@@ -59,6 +59,13 @@ test "a monitor has fired once when its target's node is lost, forgotten and met
   expect left.peer_count() == count - 2
 }
 
+test "a handshake is finished after another peer has come and been forgotten" {
+  var node = new_node()
+  calls: List<Call> = [:connect(NodeId(3), 9), :disconnect(NodeId(3), 9), :forget(NodeId(3))]
+  finish_handshake(edit node, NodeId(2), calls, 1)
+  expect node.is_connected(NodeId(2)) and node.last_connection(NodeId(4)) == 9
+}
+
 test "two nodes pass on an exit, and fall quiet only when all has arrived" {
   var left = new_node(1), right = new_node(2)
   a = left.spawn()

@@ -49,6 +49,9 @@ pub fn Peers.last_connection(self, peer: NodeId) -> Int {
   @last_numbers.get(peer) else @last_forgotten
 }
 
+// Gives a peer a last number of its own, which forgetting others can't raise.
+pub fn Peers.remember(edit self, peer: NodeId) { @last_numbers.set(peer, @last_connection(peer)) }
+
 pub fn Peers.open(edit self, peer: NodeId, connection: Int) {
   require connection > @last_connection(peer)
 

@@ -8,11 +8,33 @@ pub fn Node.is_connected(self, peer: NodeId) -> Bool { @peers.is_connected(peer)
 // or for a peer that isn't remembered, the highest that any forgotten peer had, or else 0.
 pub fn Node.last_connection(self, peer: NodeId) -> Int { @peers.last_connection(peer) }
 
-// Returns how many peers this node remembers, which are those whose connections have been reported
-// made or lost, and that it hasn't forgotten since.
+// Returns how many peers this node remembers, which are those that it has begun a handshake with,
+// or whose connections have been reported made or lost, and that it hasn't forgotten since.
 pub fn Node.peer_count(self) -> Int {
   // `disconnect` accepts this node's own id, but that doesn't make it a peer.
   @peers.count() - if @peers.remembers(@id) { 1 } else { 0 }
+}
+
+// Reports that a handshake has begun, and returns the `last_connection` to tell the peer. The peer
+// is then remembered until it's forgotten, so forgetting others can't raise that number. Any open
+// connection to it is left alone.
+pub fn Node.begin_handshake(edit self, peer: NodeId) -> ignorable Int fails Refusal {
+  claim fails == (peer == @id)
+  claim if succeeds {
+    result == @last_connection(peer) and @has_counted(old self, peer)
+  }
+
+  claim identical(self, Node { ..old self, peers: @peers })
+  claim @has_kept_other_connections(old self, peer)
+  claim every p: NodeId {
+    @is_connected(p) == (old self).is_connected(p)
+      and @last_connection(p) == (old self).last_connection(p)
+      and @signals_sent(p) == (old self).signals_sent(p)
+  }
+
+  if peer == @id { fail :own_node }
+  @peers.remember(peer)
+  @last_connection(peer)
 }
 
 // Reports a new connection. Both nodes have to give it the same number, which has to be above the

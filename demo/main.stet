@@ -54,9 +54,10 @@ fn Runtime.deliver_signals(edit self) {
   }
 }
 
-// Real nodes would exchange their last numbers in a handshake.
+// Each node begins the handshake, and real ones would send each other the number that this returns.
+// If the handshake went no further, each would have to forget the other.
 fn Runtime.connect(edit self, a: NodeId, b: NodeId) -> Int {
-  connection = max(@nodes[a].last_connection(b), @nodes[b].last_connection(a)) + 1
+  connection = max(@nodes[a].begin_handshake(b), @nodes[b].begin_handshake(a)) + 1
   @carry_out(@nodes[a].connect(b, connection))
   @carry_out(@nodes[b].connect(a, connection))
   connection

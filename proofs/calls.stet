@@ -121,6 +121,7 @@ fn apply(edit node: Node<Text>, call: Call) -> Effects<Text> {
       :demonitor(monitor) => out = node.demonitor(monitor)
       :register(task, name) => node.register(task, name)
       :unregister(name) => node.unregister(name)
+      :begin_handshake(peer) => node.begin_handshake(peer)
       :connect(peer, connection) => out = node.connect(peer, connection)
       :disconnect(peer, connection) => out = node.disconnect(peer, connection)
       :forget(peer) => node.forget(peer)

@@ -1,16 +1,16 @@
 import ../links { Node, NodeId }
-import ./helpers { deliver, lose_and_forget, new_node }
+import ./helpers { boom, connected_nodes, deliver, link_stop, lose_and_forget, new_node }
 
 // Returns the usual number, which neither node has reported yet.
-fn shake_hands(left: Node<Text>, right: Node<Text>) -> Int {
-  max(left.last_connection(right.id), right.last_connection(left.id)) + 1
+fn shake_hands(edit left: Node<Text>, edit right: Node<Text>) -> Int {
+  max(left.begin_handshake(right.id), right.begin_handshake(left.id)) + 1
 }
 
 test "a handshake with a busy node succeeds" {
   var left = new_node(1), right = new_node(2)
   a = left.spawn()
   b = right.spawn()
-  expect shake_hands(left, right) == 1
+  expect shake_hands(edit left, edit right) == 1
   expect left.connect(right.id, 1).is_empty()
   held = left.link(a, b)
 
@@ -24,4 +24,33 @@ test "a handshake with a busy node succeeds" {
   expect deliver(held, edit right).is_empty()
   expect left.is_linked(a, b) and right.is_linked(b, a)
   expect left.is_running(a) and right.is_running(b)
+}
+
+test "a handshake revives no lost connection, and leaves an open one alone" {
+  var (left, right) = connected_nodes()
+  a = left.spawn()
+  b = right.spawn()
+  stale = right.kill(b, a)
+  lose_and_forget(edit left, right.id)
+  lose_and_forget(edit right, left.id)
+
+  expect shake_hands(edit left, edit right) == 2
+  expect left.connect(right.id, 1) fails :old_connection(1)
+  expect left.connect(right.id, 2).is_empty() and right.connect(left.id, 2).is_empty()
+  expect deliver(stale, edit left).is_empty() and left.is_running(a)
+
+  _ = deliver(left.link(a, b), edit right)
+  expect left.begin_handshake(right.id) == 2 and left.peer_count() == 1
+  expect left.is_connected(right.id) and left.is_linked(a, b) and right.is_linked(b, a)
+  expect deliver(right.exit(b, boom), edit left).stops == [link_stop(a, b, boom)]
+}
+
+test "a peer counts once from the start of a handshake, until it's forgotten" {
+  var node = new_node()
+  for _ in 0..2 { expect node.begin_handshake(NodeId(2)) == 0 }
+  expect node.peer_count() == 1 and not node.is_connected(NodeId(2))
+  node.forget(NodeId(2))
+  expect node.peer_count() == 0
+
+  expect node.begin_handshake(node.id) fails :own_node
 }

@@ -182,13 +182,19 @@ fn Trial.forget(edit self, id: NodeId, peer: NodeId) {
   if id != peer { @model.forgotten.add((id, peer)) }
 }
 
+fn Trial.begin_handshake(edit self, id: NodeId, peer: NodeId) {
+  if id == peer { return }
+  @cluster.node(id).begin_handshake(peer)
+  @model.forgotten.swap_remove((id, peer))
+}
+
 // Takes a random step in both the cluster and the model, and returns what the model expects.
 fn Trial.step(edit self, edit rng: random.Rng) -> Outcome {
   node = NodeId(rng.below(node_count))
   if @model.running.size < 8 { @spawn(node, traps_exits: rng.below(3) == 0) }
   task = rng.choice(@model.running) else panic("a task was just spawned")
   other = rng.choice(@spawned.last_items(10)) else panic("a task was just spawned")
-  match rng.below(27) {
+  match rng.below(28) {
     0..=6 => return @link(task, other)
     7..=10 => return @monitor(task, other)
     11 => return @exit(task, :normal)
@@ -202,6 +208,7 @@ fn Trial.step(edit self, edit rng: random.Rng) -> Outcome {
     20 => return @request_exit(task, other, :killed)
     21 => return @kill(task, other)
     22..=24 => @forget(node, task.node)
+    25 => @begin_handshake(node, task.node)
     else => @toggle_name(task, "name {rng.below(3)}")
   }
 

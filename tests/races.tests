@@ -248,7 +248,7 @@ fn Referee.step(edit self, edit rng: random.Rng, is_flaky: Bool) {
   task = rng.choice(@running()) else panic("a task was just spawned")
   other = rng.choice(@running() + @spawned.last_items(3)) else panic("a task was just spawned")
   name = names[rng.below(names.size)]
-  match rng.below(84) {
+  match rng.below(86) {
     0..=7 => @link(task, other)
     8..=11 => @unlink(task, other)
     12..=15 => @monitor(task, other)
@@ -266,6 +266,7 @@ fn Referee.step(edit self, edit rng: random.Rng, is_flaky: Bool) {
     37 => @request_exit(task, other, if rng.below(3) == 0 { :killed } else { :failed("by {task}") })
     38 => @kill(task, other)
     39 | 40 => @forget(node, other.node)
+    42 | 43 if node != other.node => @cluster.node(node).begin_handshake(other.node)
     else => @deliver_one(node, other.node)
   }
 
