@@ -2,7 +2,7 @@
 // real runtime would stop tasks and fill mailboxes, this one prints what it would do.
 
 import bytes
-import links { Effects, Node, NodeId, Reason, Signal, TaskId }
+import links { Effects, Monitor, Node, NodeId, Reason, Signal, TaskId }
 
 type Runtime {
   nodes: Map<NodeId, Node<Text>> = Map(),
@@ -47,11 +47,13 @@ fn Runtime.carry_out(edit self, effects: Effects<Text>) {
   for signal in effects.signals { @in_flight.push_back(bytes.encode(signal)) }
 }
 
+fn Runtime.deliver(edit self, packet: [u8]) {
+  signal = bytes.try_decode<Signal<Text>>(packet) else panic("this program encoded it")
+  @carry_out(@nodes[signal.to.node].receive(signal))
+}
+
 fn Runtime.deliver_signals(edit self) {
-  while @in_flight.pop_front() is some(packet) {
-    signal = bytes.try_decode<Signal<Text>>(packet) else panic("this program encoded it")
-    @carry_out(@nodes[signal.to.node].receive(signal))
-  }
+  while @in_flight.pop_front() is some(packet) { @deliver(packet) }
 }
 
 // Each node begins the handshake, and real ones would send each other the number that this returns.
@@ -82,11 +84,16 @@ fn Runtime.start_worker(edit self, node: NodeId, label: Str, parent: TaskId) -> 
 
 // The monitor says when the worker has ended, and the unlink keeps that from reaching the
 // supervisor a second time, or stopping it.
-fn Runtime.shut_down(edit self, supervisor: TaskId, worker: TaskId) {
+fn Runtime.start_shutdown(edit self, supervisor: TaskId, worker: TaskId) -> Monitor {
   (monitor, effects) = @nodes[supervisor.node].monitor(supervisor, worker)
   @carry_out(effects)
   @carry_out(@nodes[supervisor.node].unlink(supervisor, worker))
   @carry_out(@nodes[supervisor.node].request_exit(supervisor, worker, :failed("shutdown")))
+  monitor
+}
+
+fn Runtime.shut_down(edit self, supervisor: TaskId, worker: TaskId) {
+  monitor = @start_shutdown(supervisor, worker)
   @deliver_signals()
 
   // A real runtime would wait here for the monitor to fire, for as long as a worker may take.

@@ -31,3 +31,35 @@ test "the demo tells its story" {
     "  node 2 forgets node 1, and remembers 0 peers",
   ]
 }
+
+const east = NodeId(1)
+const west = NodeId(2)
+
+// Returns a runtime, a supervisor on the node `east`, and its worker.
+fn supervised(home: NodeId) -> (Runtime, TaskId, TaskId) {
+  var runtime = Runtime {}
+  for id in [east, west] { runtime.nodes[id] = Node.new(id) }
+  _ = runtime.connect(east, west)
+  supervisor = runtime.spawn(east, "A")
+  worker = runtime.start_worker(home, "B", supervisor)
+  (runtime, supervisor, worker)
+}
+
+fn count_lines(stdout: FakeStdout, part: Str) -> Int {
+  stdout.out.utf8_lossy().lines().count(line => line.contains(part))
+}
+
+test "a shutdown stops its worker, however many of its signals arrive before a loss" {
+  var stdout = FakeStdout.new()
+  with Console = edit stdout {
+    var (runtime, supervisor, worker) = supervised(west)
+    _ = runtime.start_shutdown(supervisor, worker)
+    expect runtime.in_flight.size == 3
+    for at in 0..each(0..=3) { runtime.deliver(runtime.in_flight[at]) }
+    runtime.lose_peer(east, west, 1)
+    runtime.lose_peer(west, east, 1)
+  }
+
+  expect count_lines(stdout, "stop B") == 1 and count_lines(stdout, "db is free") == 1
+  expect count_lines(stdout, "stop A") == 0 and count_lines(stdout, "(monitor)") == 1
+}
