@@ -63,3 +63,44 @@ test "a shutdown stops its worker, however many of its signals arrive before a l
   expect count_lines(stdout, "stop B") == 1 and count_lines(stdout, "db is free") == 1
   expect count_lines(stdout, "stop A") == 0 and count_lines(stdout, "(monitor)") == 1
 }
+
+type Mishap = next_signal_arrives | east_loses_west | west_loses_east | worker_crashes
+
+test "whatever befalls a shutdown, the worker ends or is told, and only the monitor reports it" (
+  is_remote: Bool,
+  worker_traps: Bool,
+  supervisor_traps: Bool,
+  mishaps: List<Mishap>,
+) {
+  runs_on = worker_traps and not mishaps.has(:worker_crashes)
+  var stdout = FakeStdout.new()
+  with Console = edit stdout {
+    var (runtime, supervisor, worker) = supervised(if is_remote { west } else { east })
+    runtime.nodes[east].set_traps_exits(supervisor, supervisor_traps)
+    runtime.nodes[worker.node].set_traps_exits(worker, worker_traps)
+    _ = runtime.start_shutdown(supervisor, worker)
+    for mishap in mishaps {
+      match mishap {
+        :next_signal_arrives => if runtime.in_flight.pop_front() is some(packet) {
+          runtime.deliver(packet)
+        }
+        :east_loses_west => runtime.lose_peer(east, west, 1)
+        :west_loses_east => runtime.lose_peer(west, east, 1)
+        :worker_crashes =>
+          runtime.carry_out(runtime.nodes[worker.node].exit(worker, :failed("oops")))
+      }
+    }
+
+    // Both ends notice in the end, and what's still in flight is lost.
+    runtime.lose_peer(east, west, 1)
+    runtime.lose_peer(west, east, 1)
+    expect runtime.nodes[worker.node].is_running(worker) == runs_on
+    expect runtime.nodes[east].is_running(supervisor)
+  }
+
+  expect count_lines(stdout, "db is free") == if runs_on { 0 } else { 1 }
+  if runs_on { expect count_lines(stdout, "tell B") >= 1 }
+
+  firings = if runs_on and not is_remote { 0 } else { 1 }
+  expect count_lines(stdout, "tell A") == firings and count_lines(stdout, "(monitor)") == firings
+}
