@@ -68,11 +68,21 @@ To spawn a linked task, call `spawn` and then `link(child, parent)` on the child
 child runs. If the parent crashes before that link reaches it, the child only gets `:link_failed`,
 and runs on unless you end it.
 
-To shut a worker down, `monitor` it, `unlink` from it and call `request_exit`. If the monitor hasn't
-fired when you've waited long enough, `kill` it. The demo's `shut_down` does this. Neither call needs a
-link or gets a reply, and neither does anything if the target is gone or unreachable. A sender that's
-still linked to its target may be among the stops. Only the call has the power to kill: the reason
-`:killed` is trapped like any other.
+To shut a linked worker down, as the demo's `shut_down` does:
+1. `monitor` it.
+2. If it's on another node, call `request_exit` with an abnormal reason, and **then** `unlink`. A
+   connection that's lost before the request arrives then reaches the worker through the link. If it's
+   on the supervisor's own node, `unlink` **first**, or its end could stop the supervisor. Either way,
+   report no signal or loss to the node between those two calls.
+3. If the monitor hasn't fired when you've waited long enough, `kill` it.
+
+Wherever a loss falls among those signals, a worker that doesn't trap exits is stopped, and one that does
+is told, of the request or the loss. **A worker that traps exits can't be killed after the loss,** so it
+has to end by itself on either notice. The monitor fires with `:no_connection` even if it runs on.
+
+Neither `request_exit` nor `kill` needs a link or gets a reply, and neither does anything if the target
+is gone or unreachable. A sender that's still linked to its target may be among the stops. Only the call
+has the power to kill: the reason `:killed` is trapped like any other.
 
 Each stop and notice has its own copy of the reason. If yours is large or can't be copied, use a
 `Frozen<T>`.
@@ -185,6 +195,7 @@ and signals interleave, once nothing is in flight between them:
   over three nodes, and a connection that only one end knows is made or lost. The tests compare
   three nodes with a plain model, and run random races with failing connections, forgotten peers,
   repeated and early signals, names, and changes of trapping.
+- The way to shut a worker down. The tests run the demo's, with generated arrivals, losses and crashes.
 - Memory. The tests measure a node after 1,000 turns, each with a crowd of 1,000 peers, tasks, unlinks,
   names or watchers, and after crowds that take generated steps. Measured by hand, a process held about
   1 MB after the first of those turns, and at most 1.6 MB after the last, with 1,000 peers connected.

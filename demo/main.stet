@@ -83,12 +83,23 @@ fn Runtime.start_worker(edit self, node: NodeId, label: Str, parent: TaskId) -> 
 }
 
 // The monitor says when the worker has ended, and the unlink keeps that from reaching the
-// supervisor a second time, or stopping it.
+// supervisor a second time, or stopping it. No signal or loss may be reported between these calls.
 fn Runtime.start_shutdown(edit self, supervisor: TaskId, worker: TaskId) -> Monitor {
   (monitor, effects) = @nodes[supervisor.node].monitor(supervisor, worker)
   @carry_out(effects)
-  @carry_out(@nodes[supervisor.node].unlink(supervisor, worker))
+
+  // On one node, the request takes effect at once, so the link has to be gone by then. Between two,
+  // the link has to last until the request arrives, so that a lost connection reaches the worker.
+  is_local = worker.node == supervisor.node
+  if is_local {
+    @carry_out(@nodes[supervisor.node].unlink(supervisor, worker))
+  }
+
   @carry_out(@nodes[supervisor.node].request_exit(supervisor, worker, :failed("shutdown")))
+  if not is_local {
+    @carry_out(@nodes[supervisor.node].unlink(supervisor, worker))
+  }
+
   monitor
 }
 
