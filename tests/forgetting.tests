@@ -146,11 +146,19 @@ test "a late report of a loss makes a forgotten peer count again, and revives no
   expect node.peer_count() == 1 and node.last_connection(NodeId(2)) == 5
 }
 
-test "forgetting a peer with the largest number leaves no number for a new one" {
-  var node = new_node()
-  _ = node.disconnect(NodeId(2), Int.max_value())
-  node.forget(NodeId(2))
-  expect node.connect(NodeId(3), Int.max_value()) fails :old_connection(Int.max_value())
+test "a peer with the largest number doesn't shut out new ones" {
+  var left = new_node(1), right = new_node(2), third = new_node(3)
+  _ = left.connect(right.id, Int.max_value())
+  _ = right.connect(left.id, Int.max_value())
+  a = left.spawn()
+  stale = right.kill(right.spawn(), a)
+  _ = left.disconnect(right.id, Int.max_value())
+  left.forget(right.id) catch _ {}
+  expect deliver(stale, edit left).is_empty() and left.is_running(a)
+
+  expect left.last_connection(third.id) < Int.max_value()
+  connect(edit left, edit third)
+  lose_and_forget(edit left, third.id)
 }
 
 test "a node's memory doesn't grow as peers come and are forgotten" {
