@@ -233,6 +233,30 @@ pub fn finish_handshake(edit node: Node<Text>, peer: NodeId, calls: [Call], conn
 
 spec fn Call.forgets(self, peer: NodeId) -> Bool { self is :forget(given) and given == peer }
 
+type NoNumberLeft {}
+
+// Makes any calls about other peers, with any numbers, for as long as a node might run. A new peer
+// can then connect with the usual number, go and be forgotten.
+pub fn serve_newcomer(id: NodeId, calls: [Call], peer: NodeId) -> Node<Text> {
+  proved require peer != id and not calls.any(call => call.is_about(peer))
+  proved require calls.size <= 1_000_000_000_000_000
+  claim succeeds
+  claim if succeeds { not result.remembers(peer) }
+
+  var node = Node<Text>.new(id)
+  for call in calls {
+    invariant node.is_valid() and node.id == id
+
+    _ = apply(edit node, call)
+  }
+
+  connection = node.begin_handshake(peer).checked_add(1) else fail NoNumberLeft {}
+  _ = node.connect(peer, connection)
+  _ = node.disconnect(peer, connection)
+  node.forget(peer)
+  node
+}
+
 // Connects two nodes, and lets anything happen to them while their signals are in flight, short of
 // losing that connection. Once all those have arrived, no monitor is left waiting for a task that
 // has ended. Nor is a link, if both its tasks were running at the start and they never unlinked. An
