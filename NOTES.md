@@ -1,12 +1,10 @@
 # Notes
 
 ## Open questions
-1. Is it acceptable that forgetting one peer raises the connection numbers of peers that were never
-   met? A node that dropped a peer's number outright would take that peer's old signals for new ones,
-   against rule 6, and it can't tell a forgotten peer from a new one without growing, against rule 10.
-   So it keeps one number for them all (see "Forgetting peers"). The price is that a runtime can't
-   assume that a new peer starts at 1, and that forgetting a peer whose number is the largest Int
-   leaves no number for any new peer. No limit is put on numbers, since the ticket gives none.
+1. Is it acceptable that a high number can pass from node to node? A node that has forgotten a peer at
+   its limit gives new peers numbers just above that. It can forget them all, but one of them that has
+   had fewer connections may be refused `forget` of this node, until its own limit has caught up. That
+   costs it one record. Any limit has this edge, since a node can't tell such a number from a hostile one.
 
 ## Rules that must always hold
 1. Every monitor that isn't removed fires exactly once when its target ends, even if the target was
@@ -27,12 +25,14 @@
 10. A node's memory is in proportion to the most tasks, links, monitors, names, unacknowledged unlinks
     and remembered peers that it has had at once.
 11. Forgetting a peer leaves every task, link, monitor, name and open connection as it was.
-12. Forgetting one peer never spoils a handshake that has begun with another.
+12. Forgetting one peer never spoils a handshake that has begun with another, or leaves new peers
+    without a number.
 
 ## Other rules
 ### Forgetting peers
-- Forgetting a peer stops nobody, tells nobody and sends nothing. It's refused while that peer is
-  connected, and does nothing for a peer that isn't remembered or for the node's own id.
+- Forgetting a peer stops nobody, tells nobody and sends nothing. It does nothing for a peer that
+  isn't remembered, or for the node's own id. A connected peer is refused as `still_connected`, however
+  high its number is.
 - A peer is remembered, and counts once, from any `begin_handshake` or `connect` that's accepted, or
   any `disconnect`, until it's forgotten. So a late report of a loss makes a forgotten peer count again,
   whatever its number. A node never counts itself, and refuses a handshake with itself as `own_node`.

@@ -49,7 +49,7 @@ tell <1.1> about <1.2>
 | `register(task, name)`, `unregister(name)` | A name on this node was taken or freed. `find(name)` looks it up. |
 | `begin_handshake(peer)` | The runtime has begun to agree on a connection's number with a peer. It returns the `last_connection` to tell that peer. Any open connection is left alone. |
 | `connect(peer, number)`, `disconnect(peer, number)` | A connection was made or lost. Each link and monitor that crossed a lost one ends with `:no_connection`. |
-| `forget(peer)` | The runtime is done with a former peer, so the node drops its record. It's refused with `:still_connected` until the loss is reported. The peer needn't be told, and may come back. |
+| `forget(peer)` | The runtime is done with a former peer, so the node drops its record. It's refused with `:still_connected` until the loss is reported, and with `:number_too_high` if its number is over the limit below. The peer needn't be told, and may come back. |
 | `receive(signal)` | A signal came from another node. |
 
 `is_running`, `traps_exits`, `is_linked`, `is_pending` and `is_connected` read the state, and
@@ -99,8 +99,11 @@ Each stop and notice has its own copy of the reason. If yours is large or can't 
   peer while a new handshake with it is under way, since that undoes `begin_handshake`.
 - If you forget peers, don't assume that a new one starts at 1. So that a forgotten peer's old signals
   stay harmless, the `last_connection` of every peer that isn't remembered is the highest that any
-  forgotten peer had. Don't use or accept a number near the largest Int, since forgetting that peer
-  would leave none for new ones.
+  forgotten peer had.
+- Expect `forget` to be refused with `:number_too_high(peer)` if that peer's `last_connection` is above
+  **2^62, plus 1,000 for each new connection that the node has been told of,** by a `connect` or a
+  `disconnect` that raised a peer's number. The peer then stays remembered, and no other is affected.
+  2^62 is a clock's nanoseconds in the year 2116.
 - Send each signal to `signal.to.node`, in order. A signal can be written as bytes or JSON if your
   reason can. A repeat, or a signal from a lost connection, is ignored, and one that skips ahead is
   refused. Checking that it really came from `signal.from.node` is up to you, and a peer's task can
@@ -165,11 +168,14 @@ proved about memory or time.
 - **Signals received.** They're taken once each, in order, and one that skips ahead is refused. A
   repeat changes nothing, nor does a signal from a connection that this node has reported lost. A lost
   connection stays lost, even if its peer is forgotten and comes back.
-- **Forgetting.** It's refused exactly when the peer is connected, and leaves every task, link, monitor,
-  name and open connection on this node as it was. It doesn't reset the peer's `last_connection`: all
-  peers that aren't remembered share one, which rises to this peer's if that's higher. Forgetting a
-  peer that isn't remembered, or the node's own id, changes nothing. A peer counts once in
-  `peer_count`, from a `begin_handshake`, a `connect` or a `disconnect` until it's forgotten.
+- **Forgetting.** It's refused exactly when the peer is connected or its number is over the limit, and
+  leaves every task, link, monitor, name and open connection on this node as it was. It doesn't reset
+  the peer's `last_connection`: all peers that aren't remembered share one, which rises to this peer's
+  if that's higher. Forgetting a peer that isn't remembered, or the node's own id, changes nothing. A
+  peer counts once in `peer_count`, from a `begin_handshake`, a `connect` or a `disconnect` until it's
+  forgotten.
+- **New peers.** Whatever numbers other peers have had, in up to 2^48 calls, a peer that has never
+  connected can do so one above its `last_connection`, and can then be lost and forgotten.
 - **Handshakes.** Beginning one changes no task, link, monitor, name, open connection or
   `last_connection`. From then on, `connect` accepts any number above the one that it returned, whatever
   calls come between, unless they connect, disconnect or forget that same peer.

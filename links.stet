@@ -53,6 +53,8 @@ pub type Refusal =
   | too_early
   // This peer can't be forgotten until its connection is reported lost.
   | still_connected(NodeId)
+  // Forgetting this peer would leave too few connection numbers for new ones.
+  | number_too_high(NodeId)
 
 Refusal is Shown {
   fn text(self) -> Text {
@@ -65,6 +67,7 @@ Refusal is Shown {
       :wrong_node(node) => "the signal is for node {Int(node)}"
       :too_early => "the signal overtook an earlier one, or the report of its connection"
       :still_connected(peer) => "node {Int(peer)} is still connected"
+      :number_too_high(peer) => "node {Int(peer)} has too high a connection number to be forgotten"
     }
   }
 }
@@ -162,6 +165,9 @@ pub type Node<R: Copy + Owned> {
   claim every pub method except [begin_handshake, connect, disconnect, forget] {
     @peers.has_same_connections(old @peers)
   }
+  claim every pub method except [connect, disconnect] {
+    @forget_limit() == (old self).forget_limit()
+  }
   claim every pub method except [connect, disconnect, receive] {
     @peers.has_received_same(old @peers)
   }
@@ -190,7 +196,7 @@ pub fn Node.new(id: NodeId) -> Node<R> {
     result.last_connection(peer) == 0 and not result.remembers(peer)
   }
 
-  claim result.peer_count() == 0
+  claim result.peer_count() == 0 and result.forget_limit() == 1 << 62
 
   Node { id }
 }

@@ -235,17 +235,17 @@ spec fn Call.forgets(self, peer: NodeId) -> Bool { self is :forget(given) and gi
 
 type NoNumberLeft {}
 
-// Makes any calls about other peers, with any numbers, for as long as a node might run. A new peer
-// can then connect with the usual number, go and be forgotten.
+// Makes any calls about other peers, with any numbers, and as many as a list can hold (2^48). A new
+// peer can then connect with the usual number, go and be forgotten.
 pub fn serve_newcomer(id: NodeId, calls: [Call], peer: NodeId) -> Node<Text> {
   proved require peer != id and not calls.any(call => call.is_about(peer))
-  proved require calls.size <= 1_000_000_000_000_000
   claim succeeds
   claim if succeeds { not result.remembers(peer) }
 
   var node = Node<Text>.new(id)
-  for call in calls {
+  for at, call in calls {
     invariant node.is_valid() and node.id == id
+    invariant node.last_connection(peer) <= node.forget_limit() <= (1 << 62) + 1_000 * at
 
     _ = apply(edit node, call)
   }

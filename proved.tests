@@ -66,6 +66,18 @@ test "a handshake is finished after another peer has come and been forgotten" {
   expect node.is_connected(NodeId(2)) and node.last_connection(NodeId(4)) == 9
 }
 
+test "a new peer is served after one that was forgotten, and one whose number is too high" {
+  calls: List<Call> = [
+    :disconnect(NodeId(2), 1 << 62),
+    :forget(NodeId(2)),
+    :disconnect(NodeId(3), Int.max_value()),
+    :forget(NodeId(3)),
+  ]
+
+  node = serve_newcomer(NodeId(1), calls, NodeId(4))
+  expect node.peer_count() == 1 and node.last_connection(NodeId(5)) == (1 << 62) + 1
+}
+
 test "two nodes pass on an exit, and fall quiet only when all has arrived" {
   var left = new_node(1), right = new_node(2)
   a = left.spawn()

@@ -5,6 +5,13 @@ import ./ids { NodeId, TaskId }
 import ./shrinking_map { ShrinkingMap }
 import ./signal { Body, Signal }
 
+// This is a clock's nanoseconds in the year 2116, and leaves as many numbers again above it.
+const first_forget_limit = 1 << 62
+
+// The limit has to rise, or the next peer after one that was forgotten at the limit would be over
+// it. At this rate, a million connections a second would take 146 years to use up the numbers.
+const forget_limit_step = 1_000
+
 // A local task's latest unlink from a remote one, until it's acknowledged. Whatever arrives from
 // the remote task until then was sent before its node knew of the unlink.
 pub data Unlink { number: Int, has_relinked: Bool = false }
@@ -22,12 +29,15 @@ pub type Peers {
   // The highest number of any forgotten peer. It stands in for every peer that isn't remembered,
   // since any of them may have been forgotten, and still have signals in flight.
   last_forgotten: Int = 0,
+  // The highest number that a peer may have when it's forgotten, which leaves numbers for new ones.
+  pub readonly forget_limit: Int = first_forget_limit,
   connections: ShrinkingMap<NodeId, Connection> = ShrinkingMap(),
 }
   // So forgetting one peer can't change the number of another's open connection.
   claim every peer: NodeId {
     if @connections.has(peer) { @last_numbers.has(peer) }
   }
+  claim @last_forgotten <= @forget_limit
 
 pub type Arrival =
   | next
@@ -52,25 +62,32 @@ pub fn Peers.last_connection(self, peer: NodeId) -> Int {
 // Gives a peer a last number of its own, which forgetting others can't raise.
 pub fn Peers.remember(edit self, peer: NodeId) { @last_numbers.set(peer, @last_connection(peer)) }
 
+fn Peers.note_number(edit self, peer: NodeId, connection: Int) {
+  last = @last_connection(peer)
+  if connection > last { @forget_limit += forget_limit_step }
+  @last_numbers.set(peer, max(last, connection))
+}
+
 pub fn Peers.open(edit self, peer: NodeId, connection: Int) {
   require connection > @last_connection(peer)
 
-  @last_numbers.set(peer, connection)
+  @note_number(peer, connection)
   @connections.set(peer, Connection {})
 }
 
 // Gives up a connection and all earlier ones, and returns whether one of those was open.
 pub fn Peers.close(edit self, peer: NodeId, connection: Int) -> Bool {
-  last = @last_connection(peer)
-  if connection < last and @remembers(peer) { return false }
-  @last_numbers.set(peer, max(last, connection))
+  if connection < @last_connection(peer) and @remembers(peer) { return false }
+  @note_number(peer, connection)
   was_open = @is_connected(peer)
   @connections.remove(peer)
   was_open
 }
 
+pub fn Peers.is_too_high(self, peer: NodeId) -> Bool { @last_connection(peer) > @forget_limit }
+
 pub fn Peers.forget(edit self, peer: NodeId) {
-  require @remembers(peer) and not @is_connected(peer)
+  require @remembers(peer) and not @is_connected(peer) and not @is_too_high(peer)
 
   @last_forgotten = max(@last_forgotten, @last_connection(peer))
   @last_numbers.remove(peer)
@@ -196,7 +213,7 @@ pub spec fn Peers.has_numbered_on<R: Copy + Owned>(
 }
 
 pub spec fn Peers.has_same_connections(self, other: Peers) -> Bool {
-  @count() == other.count() and every peer: NodeId {
+  @count() == other.count() and @forget_limit == other.forget_limit and every peer: NodeId {
     @is_connected(peer) == other.is_connected(peer)
       and @remembers(peer) == other.remembers(peer)
       and @last_connection(peer) == other.last_connection(peer)

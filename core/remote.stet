@@ -41,6 +41,7 @@ pub fn Node.begin_handshake(edit self, peer: NodeId) -> ignorable Int fails Refu
 // `last_connection` of each. If an earlier connection to the peer is still open, that one is lost.
 pub fn Node.connect(edit self, peer: NodeId, connection: Int) -> Effects<R> fails Refusal {
   claim fails == (peer == @id or connection <= (old self).last_connection(peer))
+  claim if succeeds { @forget_limit() == (old self).forget_limit() + 1_000 }
   claim if succeeds { @is_connected(peer) and @last_connection(peer) == connection }
   claim if succeeds {
     @peers.received_from(peer) == 0 and @has_counted(old self, peer)
@@ -99,6 +100,9 @@ pub fn Node.disconnect(edit self, peer: NodeId, connection: Int) -> Effects<R> {
   claim @has_lost(peer, connection) and @has_kept_other_connections(old self, peer)
   claim @has_counted(old self, peer)
   claim @last_connection(peer) == max(connection, (old self).last_connection(peer))
+  claim @forget_limit()
+    == (old self).forget_limit()
+      + if connection > (old self).last_connection(peer) { 1_000 } else { 0 }
   claim if connection < (old self).last_connection(peer) {
     result.is_empty()
       and identical(self, Node { ..old self, peers: @peers })
@@ -128,11 +132,15 @@ pub fn Node.disconnect(edit self, peer: NodeId, connection: Int) -> Effects<R> {
 
 // Drops the record of a peer that isn't connected. The peer needn't be told, and may connect again.
 // Its lost connections stay lost, so this can raise the `last_connection` of every peer that isn't
-// remembered.
+// remembered. To leave numbers for those, it's refused if this peer's is above a limit, which
+// starts at 2^62 and rises by 1,000 with each new connection that's reported made or lost.
 pub fn Node.forget(edit self, peer: NodeId) fails Refusal {
-  spec is_dropped = (old self).remembers(peer) and not (old self).is_connected(peer)
+  spec is_too_high =
+    (old self).remembers(peer) and (old self).last_connection(peer) > (old self).forget_limit()
+  spec is_refused = (old self).is_connected(peer) or is_too_high
+  spec is_dropped = (old self).remembers(peer) and not is_refused
 
-  claim fails == (old self).is_connected(peer)
+  claim fails == is_refused
   claim if not is_dropped { identical(self, old self) }
   claim every p: NodeId {
     @remembers(p) == ((old self).remembers(p) and not (is_dropped and p == peer))
@@ -161,6 +169,7 @@ pub fn Node.forget(edit self, peer: NodeId) fails Refusal {
 
   if @is_connected(peer) { fail :still_connected(peer) }
   if peer == @id or not @peers.remembers(peer) { return }
+  if @peers.is_too_high(peer) { fail :number_too_high(peer) }
   @peers.forget(peer)
 }
 

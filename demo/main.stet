@@ -68,7 +68,11 @@ fn Runtime.connect(edit self, a: NodeId, b: NodeId) -> Int {
 // A peer that restarts has a new id, so a node that never forgot one would grow for ever.
 fn Runtime.lose_peer(edit self, node: NodeId, peer: NodeId, connection: Int) {
   @carry_out(@nodes[node].disconnect(peer, connection))
-  @nodes[node].forget(peer)
+  @nodes[node].forget(peer) catch :number_too_high(_) {
+    Console.print("  node {Int(node)} has to remember node {Int(peer)}")
+    return
+  }
+
   remembered = @nodes[node].peer_count().with_noun("peer", "peers")
   Console.print("  node {Int(node)} forgets node {Int(peer)}, and remembers {remembered}")
 }

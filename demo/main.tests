@@ -64,6 +64,16 @@ test "a shutdown stops its worker, however many of its signals arrive before a l
   expect count_lines(stdout, "stop A") == 0 and count_lines(stdout, "(monitor)") == 1
 }
 
+test "the runtime carries on when a peer's number is too high to forget" {
+  var stdout = FakeStdout.new()
+  with Console = edit stdout {
+    var (runtime, _, _) = supervised(east)
+    runtime.lose_peer(east, west, Int.max_value())
+  }
+
+  expect stdout.out.utf8_lossy().lines() == ["  node 1 has to remember node 2"]
+}
+
 type Mishap = next_signal_arrives | east_loses_west | west_loses_east | worker_crashes
 
 test "whatever befalls a shutdown, the worker ends or is told, and only the monitor reports it" (

@@ -46,6 +46,13 @@ fn apply(edit node: Node<Text>, call: Call) -> Effects<Text> {
     }
   }
 
+  claim (old node).forget_limit() <= node.forget_limit() <= (old node).forget_limit() + 1_000
+  claim every peer: NodeId {
+    if (old node).last_connection(peer) <= (old node).forget_limit() and not call.is_about(peer) {
+      node.last_connection(peer) <= node.forget_limit()
+    }
+  }
+
   // The rest, apart from the last, are for the law about two nodes.
   claim every peer: NodeId {
     if (old node).is_connected(peer) and not call.is_about(peer) {

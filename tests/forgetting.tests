@@ -18,11 +18,12 @@ test "a peer counts once, from when a connection to it is reported made or lost"
 test "a refused connection doesn't count, nor does the node itself" {
   var node = new_node()
   expect node.connect(NodeId(2), 0) fails :old_connection(0)
-  _ = node.disconnect(node.id, 9)
-  expect node.peer_count() == 0 and node.last_connection(node.id) == 9
+  number = each(9, Int.max_value())
+  _ = node.disconnect(node.id, number)
+  expect node.peer_count() == 0 and node.last_connection(node.id) == number
 
   node.forget(node.id)
-  expect node.last_connection(node.id) == 9 and node.last_connection(NodeId(2)) == 0
+  expect node.last_connection(node.id) == number and node.last_connection(NodeId(2)) == 0
 }
 
 test "a peer is remembered until it's forgotten, and forgetting any other does nothing" {
@@ -153,12 +154,58 @@ test "a peer with the largest number doesn't shut out new ones" {
   a = left.spawn()
   stale = right.kill(right.spawn(), a)
   _ = left.disconnect(right.id, Int.max_value())
-  left.forget(right.id) catch _ {}
+  expect left.forget(right.id) fails :number_too_high(right.id)
   expect deliver(stale, edit left).is_empty() and left.is_running(a)
 
   expect left.last_connection(third.id) < Int.max_value()
   connect(edit left, edit third)
   lose_and_forget(edit left, third.id)
+}
+
+// This is the limit once a node has heard of one connection.
+const highest_at_first = (1 << 62) + 1_000
+
+test "a peer over the limit is remembered until other connections have raised it" {
+  var node = new_node()
+  peer = NodeId(2)
+  _ = node.connect(peer, highest_at_first + 1)
+  expect node.forget(peer) fails :still_connected(peer)
+  for _ in 0..2 { _ = node.disconnect(peer, highest_at_first + 1) }
+  expect node.forget(peer) fails :number_too_high(peer)
+  expect "{Refusal.number_too_high(peer)}"
+    == "node 2 has too high a connection number to be forgotten"
+  expect node.peer_count() == 1 and node.last_connection(NodeId(3)) == 0
+
+  _ = if each(true, false) { node.connect(NodeId(3), 1) } else { node.disconnect(NodeId(3), 1) }
+  node.forget(peer)
+  expect node.peer_count() == 1
+}
+
+test "a million peers come and are forgotten after one with a high number" {
+  var node = new_node()
+  _ = node.connect(NodeId(2), each(1_800_000_000_000_000_000, highest_at_first))
+  lose_and_forget(edit node, NodeId(2))
+  for id in 3..1_000_003 {
+    _ = node.connect(NodeId(id), node.begin_handshake(NodeId(id)) + 1)
+    lose_and_forget(edit node, NodeId(id))
+  }
+
+  expect node.peer_count() == 0
+}
+
+test "after one at the limit, a peer can be forgotten however often it has come back" {
+  var node = new_node()
+  _ = node.disconnect(NodeId(2), highest_at_first)
+  node.forget(NodeId(2))
+
+  // Only the peer reported the numbers that are skipped.
+  skipped = each(0, 999)
+  for _ in 0..5_000 {
+    _ = node.connect(NodeId(3), node.last_connection(NodeId(3)) + skipped + 1)
+  }
+
+  lose_and_forget(edit node, NodeId(3))
+  expect node.peer_count() == 0
 }
 
 test "a node's memory doesn't grow as peers come and are forgotten" {
