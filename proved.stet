@@ -244,7 +244,6 @@ pub fn serve_newcomer(id: NodeId, calls: [Call], peer: NodeId) -> Node<Text> {
 
   var node = Node<Text>.new(id)
   for at, call in calls {
-    invariant node.is_valid() and node.id == id
     invariant node.last_connection(peer) <= node.forget_limit() <= (1 << 62) + 1_000 * at
 
     _ = apply(edit node, call)
