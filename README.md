@@ -76,9 +76,10 @@ To shut a linked worker down, as the demo's `shut_down` does:
    report no signal or loss to the node between those two calls.
 3. If the monitor hasn't fired when you've waited long enough, `kill` it.
 
-Wherever a loss falls among those signals, a worker that doesn't trap exits is stopped, and one that does
-is told, of the request or the loss. **A worker that traps exits can't be killed after the loss,** so it
-has to end by itself on either notice. The monitor fires with `:no_connection` even if it runs on.
+If the worker's node has the link, then wherever a loss falls among those signals, a worker that doesn't
+trap exits is stopped, and one that does is told, of the request or the loss. **A worker that traps exits
+can't be killed after the loss,** so it has to end by itself on either notice. The monitor fires with
+`:no_connection` even if it runs on.
 
 Neither `request_exit` nor `kill` needs a link or gets a reply, and neither does anything if the target
 is gone or unreachable. A sender that's still linked to its target may be among the stops. Only the call

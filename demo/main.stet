@@ -47,13 +47,14 @@ fn Runtime.carry_out(edit self, effects: Effects<Text>) {
   for signal in effects.signals { @in_flight.push_back(bytes.encode(signal)) }
 }
 
-fn Runtime.deliver(edit self, packet: [u8]) {
+fn Runtime.deliver_next(edit self) {
+  packet = @in_flight.pop_front() else return
   signal = bytes.try_decode<Signal<Text>>(packet) else panic("this program encoded it")
   @carry_out(@nodes[signal.to.node].receive(signal))
 }
 
 fn Runtime.deliver_signals(edit self) {
-  while @in_flight.pop_front() is some(packet) { @deliver(packet) }
+  while not @in_flight.is_empty() { @deliver_next() }
 }
 
 // Each node begins the handshake, and real ones would send each other the number that this returns.

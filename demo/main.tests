@@ -49,18 +49,22 @@ fn count_lines(stdout: FakeStdout, part: Str) -> Int {
   stdout.out.utf8_lossy().lines().count(line => line.contains(part))
 }
 
-test "a shutdown stops its worker, however many of its signals arrive before a loss" {
+test "a shutdown reaches its worker, however many of its signals arrive before a loss" {
+  traps_exits = each(false, true)
   var stdout = FakeStdout.new()
   with Console = edit stdout {
     var (runtime, supervisor, worker) = supervised(west)
+    runtime.nodes[west].set_traps_exits(worker, traps_exits)
     _ = runtime.start_shutdown(supervisor, worker)
     expect runtime.in_flight.size == 3
-    for at in 0..each(0..=3) { runtime.deliver(runtime.in_flight[at]) }
+    for _ in 0..each(0..=3) { runtime.deliver_next() }
     runtime.lose_peer(east, west, 1)
     runtime.lose_peer(west, east, 1)
   }
 
-  expect count_lines(stdout, "stop B") == 1 and count_lines(stdout, "db is free") == 1
+  stops = if traps_exits { 0 } else { 1 }
+  expect count_lines(stdout, "stop B") == stops and count_lines(stdout, "db is free") == stops
+  expect (count_lines(stdout, "tell B") > 0) == traps_exits
   expect count_lines(stdout, "stop A") == 0 and count_lines(stdout, "(monitor)") == 1
 }
 
@@ -91,9 +95,7 @@ test "whatever befalls a shutdown, the worker ends or is told, and only the moni
     _ = runtime.start_shutdown(supervisor, worker)
     for mishap in mishaps {
       match mishap {
-        :next_signal_arrives => if runtime.in_flight.pop_front() is some(packet) {
-          runtime.deliver(packet)
-        }
+        :next_signal_arrives => runtime.deliver_next()
         :east_loses_west => runtime.lose_peer(east, west, 1)
         :west_loses_east => runtime.lose_peer(west, east, 1)
         :worker_crashes =>
