@@ -1,11 +1,5 @@
 # Notes
 
-## Open questions
-1. Is it acceptable that a high number can pass from node to node? A node that has forgotten a peer at
-   its limit gives new peers numbers just above that. It can forget them all, but one of them that has
-   had fewer connections may be refused `forget` of this node, until its own limit has caught up. That
-   costs it one record. Any limit has this edge, since a node can't tell such a number from a hostile one.
-
 ## Rules that must always hold
 1. Every monitor that isn't removed fires exactly once when its target ends, even if the target was
    already gone. A monitor that was removed never fires.

@@ -104,7 +104,10 @@ Each stop and notice has its own copy of the reason. If yours is large or can't 
 - Expect `forget` to be refused with `:number_too_high(peer)` if that peer's `last_connection` is above
   **2^62, plus 1,000 for each new connection that the node has been told of,** by a `connect` or a
   `disconnect` that raised a peer's number. The peer then stays remembered, and no other is affected.
-  2^62 is a clock's nanoseconds in the year 2116.
+  2^62 is a clock's nanoseconds in the year 2116. A high number can pass from node to node: a node that
+  has forgotten a peer at its limit gives new peers numbers just above it. It can forget them all, but
+  one of them may be refused `forget` of this node until its own limit has caught up. That's accepted,
+  since it costs that peer one record.
 - Send each signal to `signal.to.node`, in order. A signal can be written as bytes or JSON if your
   reason can. A repeat, or a signal from a lost connection, is ignored, and one that skips ahead is
   refused. Checking that it really came from `signal.from.node` is up to you, and a peer's task can
