@@ -68,6 +68,24 @@ test "a shutdown reaches its worker, however many of its signals arrive before a
   expect count_lines(stdout, "stop A") == 0 and count_lines(stdout, "(monitor)") == 1
 }
 
+test "a worker on the supervisor's own node is killed if it ignores the request" {
+  var stdout = FakeStdout.new()
+  with Console = edit stdout {
+    var (runtime, supervisor, worker) = supervised(east)
+    runtime.nodes[east].set_traps_exits(worker, true)
+    runtime.shut_down(supervisor, worker)
+    expect runtime.nodes[east].is_running(supervisor)
+  }
+
+  expect stdout.out.utf8_lossy().lines() == [
+    `  tell B that A asked it to end with "shutdown"`,
+    "  time is up for B",
+    "  stop B, since A killed it",
+    "  the name db is free",
+    "  tell A that B was killed (monitor)",
+  ]
+}
+
 test "the runtime carries on when a peer's number is too high to forget" {
   var stdout = FakeStdout.new()
   with Console = edit stdout {

@@ -28,14 +28,25 @@ const first_bodies: List<(Body<Text>, Text, Text)> = [
   (:down(7, :failed("boom")), "c2ac8407c1182f44626f6f6d", `{"down":[7,{"failed":"boom"}]}`),
 ]
 
-test "a signal that the first version wrote is read with the same meaning" {
+// The bodies that were added with requests and kills.
+const later_bodies: List<(Body<Text>, Text, Text)> = [
+  (:kill, "c09680", `"kill"`),
+  (:exit_request(:normal), "c16f8bc0d97a", `{"exit_request":"normal"}`),
+  (:exit_request(:failed("boom")), "c16f8bc1182f44626f6f6d", `{"exit_request":{"failed":"boom"}}`),
+  (:exit(:killed), "c168d7c0e5d2", `{"exit":"killed"}`),
+  (:down(7, :killed), "c2ac8407c0e5d2", `{"down":[7,"killed"]}`),
+]
+
+test "a signal is written and read just as earlier versions wrote it" {
   from = TaskId { node: NodeId(1), number: 2 }
   to = TaskId { node: NodeId(3), number: 4 }
   json_head = `{"from":{"node":1,"number":2},"to":{"node":3,"number":4},"connection":5,"sequence":6`
-  for (body, body_hex, body_json) in first_bodies {
+  for (body, body_hex, body_json) in first_bodies + later_bodies {
     signal = Signal { from, to, connection: 5, sequence: 6, body }
     hex = "85610ab815dfa260a62bd382766bccff040382766bccff0201{body_hex}0506"
+    text = json_head + `,"body":` + body_json + "}"
     expect codec.from_hex(hex) is some(packet) and bytes.try_decode<Signal<Text>>(packet) == signal
-    expect json.try_decode<Signal<Text>>(json_head + `,"body":` + body_json + "}") == signal
+    expect json.try_decode<Signal<Text>>(text) == signal
+    expect codec.hex(bytes.encode(signal)) == hex and json.encode(signal) == text
   }
 }

@@ -1,4 +1,4 @@
-import ../links { NodeId, Refusal, Released, TaskId }
+import ../links { NodeId, Refusal, Released, Signal, TaskId }
 import ./helpers {
   boom, bytes_held, connect, connected_nodes, deliver, down_notice, exit_notice, kill_stop,
   link_failed, link_stop, lose_and_forget, new_node,
@@ -139,6 +139,24 @@ test "a peer that isn't remembered has to connect above every forgotten one" {
   expect node.connect(peer, 8).is_empty() and node.connect(NodeId(4), 3).is_empty()
 }
 
+test "a peer that was never met has lost every connection up to a forgotten one's" {
+  var node = new_node()
+  a = node.spawn()
+  _ = node.disconnect(NodeId(9), 5)
+  node.forget(NodeId(9))
+
+  b = TaskId { node: NodeId(2), number: 1 }
+  c = TaskId { node: NodeId(3), number: 1 }
+  late = Signal<Text> { from: b, to: a, connection: 5, sequence: 1, body: :kill }
+  early = Signal<Text> { from: c, to: a, connection: 6, sequence: 1, body: :kill }
+  expect node.receive(late).is_empty() and node.is_running(a)
+  expect node.receive(early) fails :too_early
+  expect node.peer_count() == 0
+
+  _ = node.connect(c.node, 6)
+  expect node.receive(early).stops == [kill_stop(a, c)]
+}
+
 test "a late report of a loss makes a forgotten peer count again, and revives no connection" {
   var node = new_node()
   _ = node.connect(NodeId(2), 5)
@@ -179,6 +197,27 @@ test "a peer over the limit is remembered until other connections have raised it
   _ = if each(true, false) { node.connect(NodeId(3), 1) } else { node.disconnect(NodeId(3), 1) }
   node.forget(peer)
   expect node.peer_count() == 1
+}
+
+test "a high number passes to a new peer, which keeps one record until its limit catches up" {
+  var node = new_node(1), third = new_node(3)
+  _ = node.disconnect(NodeId(2), highest_at_first)
+  node.forget(NodeId(2))
+  connection = max(node.begin_handshake(third.id), third.begin_handshake(node.id)) + 1
+  expect connection == (1 << 62) + 1_001
+  _ = node.connect(third.id, connection)
+  _ = third.connect(node.id, connection)
+  _ = node.disconnect(third.id, connection)
+  _ = third.disconnect(node.id, connection)
+
+  node.forget(third.id)
+  expect third.forget(node.id) fails :number_too_high(node.id)
+  third.begin_handshake(NodeId(4))
+  expect third.forget(node.id) fails :number_too_high(node.id)
+
+  _ = third.connect(NodeId(4), 1)
+  third.forget(node.id)
+  expect third.peer_count() == 1
 }
 
 test "a million peers come and are forgotten after one with a high number" {

@@ -54,3 +54,14 @@ test "a peer counts once from the start of a handshake, until it's forgotten" {
 
   expect node.begin_handshake(node.id) fails :own_node
 }
+
+test "forgetting a peer undoes its handshake, and no other" {
+  var node = new_node()
+  expect node.begin_handshake(NodeId(2)) == 0 and node.begin_handshake(NodeId(4)) == 0
+  node.forget(NodeId(2))
+  _ = node.disconnect(NodeId(3), 5)
+  node.forget(NodeId(3))
+
+  expect node.connect(NodeId(2), 1) fails :old_connection(5)
+  expect node.connect(NodeId(4), 1).is_empty() and node.peer_count() == 1
+}

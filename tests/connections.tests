@@ -1,0 +1,35 @@
+import ../links { NodeId, Released }
+import ./helpers {
+  connected_nodes, deliver, down_notice, exit_notice, link_stop, lose_and_forget, new_node,
+}
+
+test "a new connection counts as the loss of the open one" {
+  var (left, right) = connected_nodes()
+  a = left.spawn()
+  supervisor = left.spawn(traps_exits: true)
+  b = right.spawn()
+  _ = left.link(a, supervisor)
+  for task in [a, supervisor] { _ = deliver(left.link(task, b), edit right) }
+  left.register(a, "db")
+  (monitor, request) = left.monitor(supervisor, b)
+  _ = deliver(request, edit right)
+
+  effects = left.connect(right.id, 2)
+  expect effects.stops == [link_stop(a, b, :no_connection)]
+  expect effects.released == [Released { name: "db", task: a }]
+  expect effects.notices == [
+    exit_notice(supervisor, b, :no_connection),
+    down_notice(monitor, :no_connection),
+    exit_notice(supervisor, a, :no_connection),
+  ]
+
+  expect effects.signals.is_empty() and left.is_running(supervisor)
+}
+
+test "a loss that's reported for the node's own id has a number, and raises the limit" {
+  var node = new_node()
+  _ = node.disconnect(node.id, 9)
+  _ = node.connect(NodeId(2), (1 << 62) + 2_000)
+  lose_and_forget(edit node, NodeId(2))
+  expect node.last_connection(node.id) == 9 and node.peer_count() == 0
+}
