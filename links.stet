@@ -13,6 +13,7 @@ part core/stop_rules
 part core/stopping
 part proofs/ending
 
+import ./core/connection_table { ConnectionTable }
 import ./core/effects { down_notice }
 import ./core/ids
 import ./core/link_table { LinkTable, is_pair }
@@ -83,8 +84,15 @@ pub type Node<R: Copy + Owned> {
   links: LinkTable = LinkTable.new(),
   monitors: MonitorTable = MonitorTable.new(),
   names: Registry = Registry.new(),
+  connections: ConnectionTable = ConnectionTable.new(),
   peers: Peers = Peers.new(),
 }
+  // An open connection is its peer's last, and forgetting another peer can't change that.
+  claim every peer: NodeId {
+    if @connections.number(peer) is some(number) {
+      @peers.remembers(peer) and @peers.last_connection(peer) == number
+    }
+  }
   claim every pub method {
     if (old self).is_valid() { @is_valid() }
   }
@@ -156,23 +164,24 @@ pub type Node<R: Copy + Owned> {
     unlink,
     monitor,
     demonitor,
-    begin_handshake,
     connect,
     disconnect,
-    forget,
     receive,
-  ] { identical(@peers, old @peers) }
+  ] { identical(@connections, old @connections) }
   claim every pub method except [begin_handshake, connect, disconnect, forget] {
-    @peers.has_same_connections(old @peers)
+    identical(@peers, old @peers)
+  }
+  claim every pub method except [connect, disconnect] {
+    @connections.has_same_connections(old @connections)
   }
   claim every pub method except [connect, disconnect] {
     @forget_limit() == (old self).forget_limit()
   }
   claim every pub method except [connect, disconnect, receive] {
-    @peers.has_received_same(old @peers)
+    @connections.has_received_same(old @connections)
   }
   claim every pub method except [link, unlink, connect, disconnect, receive] {
-    @peers.has_same_unlinks(old @peers)
+    @connections.has_same_unlinks(old @connections)
   }
   // A signal that has been taken is never taken again.
   claim every pub method {
@@ -249,7 +258,7 @@ pub fn Node.exit(edit self, task: TaskId, reason: Reason<R>) -> Effects<R> fails
   }
 
   claim if succeeds { @fired_once(old self, result.notices) }
-  claim if succeeds { @peers.has_numbered(old @peers, result.signals) }
+  claim if succeeds { @connections.has_numbered(old @connections, result.signals) }
   claim if succeeds and was_valid { @kept_live_monitors(old self) and @kept_live_links(old self) }
   claim if succeeds and was_valid { @warned_once(old self, result.notices) }
   claim if succeeds and was_valid { @released_names(old self, result.released) }
@@ -299,7 +308,7 @@ pub fn Node.link(edit self, task: TaskId, other: TaskId) -> Effects<R> fails Ref
   }
 
   claim if succeeds { result.released.is_empty() }
-  claim if succeeds { @peers.has_numbered(old @peers, result.signals) }
+  claim if succeeds { @connections.has_numbered(old @connections, result.signals) }
 
   // Linking again doesn't end the wait for an unlink's acknowledgment.
   claim @awaited_ack(task, other) == (old self).awaited_ack(task, other)
@@ -316,8 +325,8 @@ pub fn Node.link(edit self, task: TaskId, other: TaskId) -> Effects<R> fails Ref
     out.notices.push(Notice { to: task, about: other, kind: :link_failed, reason })
   } else if task != other and not @is_linked(task, other) {
     @links.add(task, other)
-    @peers.note_link(task, other)
-    @peers.send(task, other, :link, edit out.signals)
+    @connections.note_link(task, other)
+    @connections.send(task, other, :link, edit out.signals)
   }
 
   out
@@ -329,7 +338,7 @@ pub fn Node.unlink(edit self, task: TaskId, other: TaskId) -> Effects<R> fails R
   claim fails == not (old self).is_running(task)
   claim if succeeds { result.stops.is_empty() and result.notices.is_empty() }
   claim if succeeds { result.released.is_empty() }
-  claim if succeeds { @peers.has_numbered(old @peers, result.signals) }
+  claim if succeeds { @connections.has_numbered(old @connections, result.signals) }
   claim if succeeds { @is_unlinking(task, other) == @is_connected(other.node) }
   claim if succeeds {
     @sent_just(result.signals, task, other, :unlink(@awaited_ack(task, other) else 0))
@@ -352,7 +361,7 @@ pub fn Node.unlink(edit self, task: TaskId, other: TaskId) -> Effects<R> fails R
 
   // This is sent even if there was no link, since the other task's request may be on its way.
   var out = Effects<R> {}
-  @peers.start_unlink(task, other, edit out.signals)
+  @connections.start_unlink(task, other, edit out.signals)
   out
 }
 
@@ -365,7 +374,10 @@ pub fn Node.monitor(edit self, watcher: TaskId, target: TaskId) -> (Monitor, Eff
     fails Refusal {
   claim fails == not (old self).is_running(watcher)
   claim if succeeds { result.1.stops.is_empty() and result.1.released.is_empty() }
-  claim if succeeds { @peers.has_numbered(old @peers, result.1.signals) }
+  claim if succeeds {
+    @connections.has_numbered(old @connections, result.1.signals)
+  }
+
   claim if succeeds and (old self).is_valid() {
     (made, out) = result
     made.watcher == watcher
@@ -407,7 +419,7 @@ pub fn Node.monitor(edit self, watcher: TaskId, target: TaskId) -> (Monitor, Eff
     out.notices.push(down_notice(monitor, reason))
   } else {
     @monitors.add(monitor)
-    @peers.send(watcher, target, :monitor(monitor.number), edit out.signals)
+    @connections.send(watcher, target, :monitor(monitor.number), edit out.signals)
   }
 
   (monitor, out)
@@ -424,7 +436,7 @@ pub fn Node.demonitor(edit self, monitor: Monitor) -> Effects<R> fails Refusal {
   }
 
   claim if succeeds { result.released.is_empty() }
-  claim if succeeds { @peers.has_numbered(old @peers, result.signals) }
+  claim if succeeds { @connections.has_numbered(old @connections, result.signals) }
   claim if succeeds {
     removal: Body<R>? = if (old self).is_pending(monitor) {
       :demonitor(monitor.number)
@@ -440,7 +452,7 @@ pub fn Node.demonitor(edit self, monitor: Monitor) -> Effects<R> fails Refusal {
   var out = Effects<R> {}
   if @is_pending(monitor) {
     @monitors.remove(monitor)
-    @peers.send(monitor.watcher, monitor.target, :demonitor(monitor.number), edit out.signals)
+    @connections.send(monitor.watcher, monitor.target, :demonitor(monitor.number), edit out.signals)
   }
 
   out

@@ -3,8 +3,8 @@
 
 part proofs/calls, proofs/remote_links, proofs/two_nodes
 
+import ./core/connection_table { count_for }
 import ./core/link_table { is_pair }
-import ./core/peers { count_for }
 import ./links {
   Body, Effects, Monitor, Node, NodeId, Reason, Signal, Stop, TaskId, firings, says, sendings,
   stops_of, warnings,

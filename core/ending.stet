@@ -5,8 +5,8 @@ part of links
 // Stops a running task, and spreads its exit.
 fn Node.stop(edit self, first: Stop<R>) -> Effects<R> {
   proved require first.reason is not :normal
-  claim @only_lost(old self) and @peers.is_like(old @peers)
-  claim @peers.has_numbered(old @peers, result.signals)
+  claim @only_lost(old self) and @connections.is_like(old @connections)
+  claim @connections.has_numbered(old @connections, result.signals)
 
   spec is_ready = (old self).is_valid() and (old self).is_running(first.task)
   claim if is_ready { @is_valid() and @stopped_first(old self, first, result) }
@@ -29,8 +29,8 @@ fn Node.stop(edit self, first: Stop<R>) -> Effects<R> {
 // Spreads the exits of tasks that are no longer running, or no longer connected, and then tells the
 // survivors. All the stops are decided first, so that no notice goes to a task that's stopped.
 fn Node.end(edit self, take ended: List<TaskId>, reason: Reason<R>) -> Effects<R> {
-  claim @only_lost(old self) and @peers.is_like(old @peers)
-  claim @peers.has_numbered(old @peers, result.signals)
+  claim @only_lost(old self) and @connections.is_like(old @connections)
+  claim @connections.has_numbered(old @connections, result.signals)
   claim @stopped_once(old self, result.stops, none) and leads_back(result.stops, old ended)
   claim are_by_links(result.stops)
   claim @fired_once(old self, result.notices) and @is_addressed(result, reason)
@@ -54,7 +54,7 @@ fn Node.end(edit self, take ended: List<TaskId>, reason: Reason<R>) -> Effects<R
   spec stops = out.stops
   for at, task in ended {
     invariant @has_cleared(before, ended[..at], out.released) and identical(out.stops, stops)
-    invariant @peers.has_numbered(before.peers, out.signals)
+    invariant @connections.has_numbered(before.connections, out.signals)
     invariant @fired_once(before, out.notices) and @is_addressed(out, reason)
     invariant if ended.all(each => not @is_running(each)) { @warned_once(before, out.notices) }
     invariant if is_ready { @has_added_news(before, [], out.signals, reason) }
@@ -120,7 +120,7 @@ fn Node.break_links(edit self, ended: TaskId, reason: Reason<R>, edit out: Effec
     @has_added_news(old self, (old out).signals, out.signals, reason)
   }
 
-  claim @peers.has_numbered_on(old @peers, (old out).signals, out.signals)
+  claim @connections.has_numbered_on(old @connections, (old out).signals, out.signals)
 
   partners = @links.partners_of(ended)
   for at, partner in partners {
@@ -129,13 +129,13 @@ fn Node.break_links(edit self, ended: TaskId, reason: Reason<R>, edit out: Effec
       @has_added_news(old self, (old out).signals, out.signals, reason)
     }
 
-    invariant @peers.has_numbered_on(old @peers, (old out).signals, out.signals)
+    invariant @connections.has_numbered_on(old @connections, (old out).signals, out.signals)
 
     @links.remove(ended, partner)
     if @traps_exits(partner) {
       out.notices.push(Notice { to: partner, about: ended, kind: :exit, reason })
     } else {
-      @peers.send(ended, partner, :exit(reason), edit out.signals)
+      @connections.send(ended, partner, :exit(reason), edit out.signals)
     }
   }
 }
@@ -147,7 +147,7 @@ fn Node.settle_monitors(edit self, ended: TaskId, reason: Reason<R>, edit out: E
     @has_added_news(old self, (old out).signals, out.signals, reason)
   }
 
-  claim @peers.has_numbered_on(old @peers, (old out).signals, out.signals)
+  claim @connections.has_numbered_on(old @connections, (old out).signals, out.signals)
 
   monitors = @monitors.involving(ended)
   for at, monitor in monitors {
@@ -156,15 +156,15 @@ fn Node.settle_monitors(edit self, ended: TaskId, reason: Reason<R>, edit out: E
       @has_added_news(old self, (old out).signals, out.signals, reason)
     }
 
-    invariant @peers.has_numbered_on(old @peers, (old out).signals, out.signals)
+    invariant @connections.has_numbered_on(old @connections, (old out).signals, out.signals)
 
     @monitors.remove(monitor)
     if @is_running(monitor.watcher) {
       out.notices.push(down_notice(monitor, reason))
     } else if monitor.watcher == ended {
-      @peers.send(ended, monitor.target, :demonitor(monitor.number), edit out.signals)
+      @connections.send(ended, monitor.target, :demonitor(monitor.number), edit out.signals)
     } else {
-      @peers.send(ended, monitor.watcher, :down(monitor.number, reason), edit out.signals)
+      @connections.send(ended, monitor.watcher, :down(monitor.number, reason), edit out.signals)
     }
   }
 }

@@ -2,7 +2,7 @@
 
 part of links
 
-pub fn Node.is_connected(self, peer: NodeId) -> Bool { @peers.is_connected(peer) }
+pub fn Node.is_connected(self, peer: NodeId) -> Bool { @connections.is_open(peer) }
 
 // Returns the number that a new connection to this peer has to be above. That's its latest one's,
 // or for a peer that isn't remembered, the highest that any forgotten peer had, or else 0.
@@ -44,7 +44,7 @@ pub fn Node.connect(edit self, peer: NodeId, connection: Int) -> Effects<R> fail
   claim if succeeds { @forget_limit() == (old self).forget_limit() + 1_000 }
   claim if succeeds { @is_connected(peer) and @last_connection(peer) == connection }
   claim if succeeds {
-    @peers.received_from(peer) == 0 and @has_counted(old self, peer)
+    @connections.received_from(peer) == 0 and @has_counted(old self, peer)
   }
 
   claim every a: TaskId, b: TaskId {
@@ -57,7 +57,7 @@ pub fn Node.connect(edit self, peer: NodeId, connection: Int) -> Effects<R> fail
   }
 
   claim if succeeds { @fired_once(old self, result.notices) }
-  claim if succeeds { @peers.has_numbered(old @peers, result.signals) }
+  claim if succeeds { @connections.has_numbered(old @connections, result.signals) }
   claim if succeeds {
     @is_addressed(result, :no_connection) and leads_back_to(result.stops, peer)
   }
@@ -90,7 +90,8 @@ pub fn Node.connect(edit self, peer: NodeId, connection: Int) -> Effects<R> fail
   if connection <= last { fail :old_connection(last) }
 
   out = @disconnect(peer, last)
-  @peers.open(peer, connection)
+  @peers.raise_number_and_limit(peer, connection)
+  @connections.open(peer, connection)
   out
 }
 
@@ -111,7 +112,7 @@ pub fn Node.disconnect(edit self, peer: NodeId, connection: Int) -> Effects<R> {
 
   claim are_by_links(result.stops)
   claim @stopped_once(old self, result.stops, none) and @fired_once(old self, result.notices)
-  claim @peers.has_numbered(old @peers, result.signals)
+  claim @connections.has_numbered(old @connections, result.signals)
   claim @is_addressed(result, :no_connection) and leads_back_to(result.stops, peer)
   claim if (old self).is_valid() { @kept_live_monitors(old self) and @kept_live_links(old self) }
   claim if (old self).is_valid() { @left_no_orphans(old self) }
@@ -119,7 +120,15 @@ pub fn Node.disconnect(edit self, peer: NodeId, connection: Int) -> Effects<R> {
   claim if (old self).is_valid() { @released_names(old self, result.released) }
   claim if (old self).is_valid() { @told_peers(old self, result.signals, :no_connection, none) }
 
-  if not @peers.close(peer, connection) { return Effects {} }
+  // Any report makes the node remember the peer, even one that's too old to close anything.
+  last = @last_connection(peer)
+  if connection > last {
+    @peers.raise_number_and_limit(peer, connection)
+  } else {
+    @peers.remember(peer)
+  }
+
+  if connection < last or not @connections.close(peer) { return Effects {} }
 
   // A task may be listed twice, but then it has nothing left to end the second time.
   ended = @links.tasks_on(peer) + @monitors.tasks_on(peer)
@@ -182,10 +191,10 @@ pub fn Node.receive(edit self, signal: Signal<R>) -> Effects<R> fails Refusal {
   claim succeeds == (signal.to.node == @id and (is_next or is_late))
   claim every peer: NodeId {
     taken = if succeeds and is_next and peer == signal.from.node { 1 } else { 0 }
-    @peers.received_from(peer) == (old @peers).received_from(peer) + taken
+    @connections.received_from(peer) == (old @connections).received_from(peer) + taken
   }
 
-  claim if succeeds { @peers.has_numbered(old @peers, result.signals) }
+  claim if succeeds { @connections.has_numbered(old @connections, result.signals) }
   claim if succeeds and is_late { identical(self, old self) and result.is_empty() }
   claim if succeeds and is_handled { @stopped_once(old self, result.stops, none) }
   claim if succeeds and is_handled { @fired_once(old self, result.notices) }
@@ -227,11 +236,21 @@ pub fn Node.receive(edit self, signal: Signal<R>) -> Effects<R> fails Refusal {
 
   if signal.to.node != @id { fail :wrong_node(signal.to.node) }
 
-  match @peers.arrival(signal) {
+  match @connections.arrival(signal, @last_connection(signal.from.node)) {
     :early => fail :too_early
     :late => Effects {}
     :next => {
-      @peers.count_received(signal.from.node)
+      @connections.count_received(signal.from.node)
+
+      // These steps only shorten the search.
+      prove is_next and @is_valid() == (old self).is_valid()
+      prove @has_firm_link(signal.to, signal.from)
+        == (old self).has_firm_link(signal.to, signal.from)
+      prove identical(
+        @stop_for(signal.to, signal.from, signal.body),
+        (old self).stop_for(signal.to, signal.from, signal.body),
+      )
+
       @handle(signal.to, signal.from, signal.body)
     }
   }
@@ -264,8 +283,9 @@ fn Node.handle(edit self, local: TaskId, remote: TaskId, body: Body<R>) -> Effec
 
   claim if (old self).is_valid() and not is_aimed(body) { are_by_links(result.stops) }
   claim if not is_fatal(body) { @stopped_nobody(old self, result.stops) }
-  claim @peers.has_same_connections(old @peers) and @peers.has_received_same(old @peers)
-  claim @only_lost_tasks(old self) and @peers.has_numbered(old @peers, result.signals)
+  claim @connections.has_same_connections(old @connections)
+    and @connections.has_received_same(old @connections)
+  claim @only_lost_tasks(old self) and @connections.has_numbered(old @connections, result.signals)
 
   var out = Effects<R> {}
   match body {
@@ -279,13 +299,13 @@ fn Node.handle(edit self, local: TaskId, remote: TaskId, body: Body<R>) -> Effec
     }
     :unlink(number) => {
       @links.remove(local, remote)
-      @peers.send(local, remote, :unlink_ack(number), edit out.signals)
+      @connections.send(local, remote, :unlink_ack(number), edit out.signals)
     }
-    :unlink_ack(number) => @peers.finish_unlink(local, remote, number)
+    :unlink_ack(number) => @connections.finish_unlink(local, remote, number)
     :monitor(number) => if @is_running(local) {
       @monitors.add(Monitor { watcher: remote, target: local, number })
     } else {
-      @peers.send(local, remote, :down(number, :no_task), edit out.signals)
+      @connections.send(local, remote, :down(number, :no_task), edit out.signals)
     }
     :demonitor(number) => @monitors.remove(Monitor { watcher: remote, target: local, number })
     :down(number, reason) => {
@@ -306,12 +326,14 @@ fn Node.handle(edit self, local: TaskId, remote: TaskId, body: Body<R>) -> Effec
 fn Node.handle_link(edit self, local: TaskId, remote: TaskId, edit signals: List<Signal<R>>) {
   // The pending unlink will remove the other end of this link, so this end mustn't be made. But if
   // the task has linked again, that request follows the unlink, and restores the other end.
-  if @peers.pending_unlink(local, remote) is some(unlink) and not unlink.has_relinked { return }
+  if @connections.pending_unlink(local, remote) is some(unlink) and not unlink.has_relinked {
+    return
+  }
 
   if @is_running(local) {
     @links.add(local, remote)
   } else {
-    @peers.send(local, remote, :link_failed, edit signals)
+    @connections.send(local, remote, :link_failed, edit signals)
   }
 }
 
@@ -327,8 +349,8 @@ fn Node.handle_exit(edit self, local: TaskId, remote: TaskId, reason: Reason<R>)
   claim if (old self).is_valid() { @took_exit(old self, local, remote, reason, result) }
   claim if (old self).is_valid() { are_by_links(result.stops) }
   claim if reason is :normal { @stopped_nobody(old self, result.stops) }
-  claim @peers.is_like(old @peers) and @only_lost_tasks(old self)
-  claim @peers.has_numbered(old @peers, result.signals)
+  claim @connections.is_like(old @connections) and @only_lost_tasks(old self)
+  claim @connections.has_numbered(old @connections, result.signals)
 
   @links.remove(local, remote)
   prove if (old self).is_valid() { @is_valid() and @is_running(local) }
@@ -344,7 +366,7 @@ fn Node.handle_exit(edit self, local: TaskId, remote: TaskId, reason: Reason<R>)
 // Whether news of a remote task's end is about a link that still exists. While an unlink is
 // pending, it's about the removed link, and any newer one will get its own `link_failed`.
 fn Node.is_settled_link(self, local: TaskId, remote: TaskId) -> Bool {
-  @is_linked(local, remote) and @peers.pending_unlink(local, remote) is none
+  @is_linked(local, remote) and @connections.pending_unlink(local, remote) is none
 }
 
 // Says why a task can't be linked to or monitored, if this node can tell without asking another.

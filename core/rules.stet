@@ -81,7 +81,7 @@ pub spec fn Node.has_counted(self, before: Node<R>, peer: NodeId) -> Bool {
 pub spec fn Node.has_kept_other_connections(self, before: Node<R>, peer: NodeId) -> Bool {
   (every a: TaskId, b: TaskId {
     if b.node != peer {
-      @peers.pending_unlink(a, b) == before.peers.pending_unlink(a, b)
+      @connections.pending_unlink(a, b) == before.connections.pending_unlink(a, b)
     }
   })
     and every p: NodeId {
@@ -89,7 +89,7 @@ pub spec fn Node.has_kept_other_connections(self, before: Node<R>, peer: NodeId)
         @is_connected(p) == before.is_connected(p)
           and @remembers(p) == before.remembers(p)
           and @last_connection(p) == before.last_connection(p)
-          and @peers.received_from(p) == before.peers.received_from(p)
+          and @connections.received_from(p) == before.connections.received_from(p)
       }
     }
 }
@@ -101,7 +101,8 @@ pub spec fn Node.has_kept_other_unlinks(
   other: TaskId,
 ) -> Bool {
   every a: TaskId, b: TaskId {
-    (a == task and b == other) or @peers.pending_unlink(a, b) == before.peers.pending_unlink(a, b)
+    (a == task and b == other)
+      or @connections.pending_unlink(a, b) == before.connections.pending_unlink(a, b)
   }
 }
 
@@ -276,12 +277,12 @@ pub spec fn Node.is_addressed(self, out: Effects<R>, reason: Reason<R>) -> Bool 
 
 // Whether a task has unlinked from a remote one, and has neither been answered nor linked again.
 pub spec fn Node.is_unlinking(self, task: TaskId, other: TaskId) -> Bool {
-  @peers.pending_unlink(task, other) is some(unlink) and not unlink.has_relinked
+  @connections.pending_unlink(task, other) is some(unlink) and not unlink.has_relinked
 }
 
 // Returns the number of a task's unanswered unlink from a remote one, even if it has linked again.
 pub spec fn Node.awaited_ack(self, task: TaskId, other: TaskId) -> Int? {
-  @peers.pending_unlink(task, other)?.number
+  @connections.pending_unlink(task, other)?.number
 }
 
 // After a signal, each unlink is still pending, unless that signal was its own acknowledgment.
@@ -293,8 +294,8 @@ pub spec fn Node.kept_unanswered_unlinks(
   body: Body<R>,
 ) -> Bool {
   is_answered = body is :unlink_ack(number) and before.awaited_ack(to, from) == number
-  left = if is_answered { none } else { before.peers.pending_unlink(to, from) }
-  @peers.pending_unlink(to, from) == left and @has_kept_other_unlinks(before, to, from)
+  left = if is_answered { none } else { before.connections.pending_unlink(to, from) }
+  @connections.pending_unlink(to, from) == left and @has_kept_other_unlinks(before, to, from)
 }
 
 // Whether a task has a link to a remote one, and no news of an earlier link can still be in flight.
@@ -324,13 +325,13 @@ pub spec fn Node.is_next(self, signal: Signal<R>) -> Bool {
   peer = signal.from.node
   @is_connected(peer)
     and signal.connection == @last_connection(peer)
-    and signal.sequence == @peers.received_from(peer) + 1
+    and signal.sequence == @connections.received_from(peer) + 1
 }
 
 // Whether a connection was lost, or else its signal with this number has already been taken.
 pub spec fn Node.has_passed(self, peer: NodeId, connection: Int, sequence: Int) -> Bool {
   @has_lost(peer, connection)
-    or (connection == @last_connection(peer) and sequence <= @peers.received_from(peer))
+    or (connection == @last_connection(peer) and sequence <= @connections.received_from(peer))
 }
 
 // Whether a signal is a request to end or a kill.

@@ -30,7 +30,7 @@ pub spec fn Node.carried_out(
   if before.stop_for(to, from, body) is some(first) {
     @stopped_first(before, first, out)
   } else {
-    identical(self, Node { ..before, peers: @peers })
+    identical(self, Node { ..before, connections: @connections })
       and out.stops.is_empty()
       and out.released.is_empty()
       and is_just(out.notices, before.notice_for(to, from, body))

@@ -10,7 +10,7 @@ pub fn Node.request_exit(edit self, sender: TaskId, target: TaskId, reason: Reas
   spec was_valid = (old self).is_valid()
 
   claim fails == not (old self).is_running(sender)
-  claim if succeeds { @peers.has_numbered(old @peers, result.signals) }
+  claim if succeeds { @connections.has_numbered(old @connections, result.signals) }
   claim if succeeds and was_valid {
     @carried_out(old self, target, sender, :exit_request(reason), result)
   }
@@ -23,7 +23,7 @@ pub fn Node.request_exit(edit self, sender: TaskId, target: TaskId, reason: Reas
   if target.node == @id { return @handle_request(target, sender, reason) }
 
   var out = Effects<R> {}
-  @peers.send(sender, target, :exit_request(reason), edit out.signals)
+  @connections.send(sender, target, :exit_request(reason), edit out.signals)
   out
 }
 
@@ -33,7 +33,7 @@ pub fn Node.kill(edit self, sender: TaskId, target: TaskId) -> Effects<R> fails 
   spec was_valid = (old self).is_valid()
 
   claim fails == not (old self).is_running(sender)
-  claim if succeeds { @peers.has_numbered(old @peers, result.signals) }
+  claim if succeeds { @connections.has_numbered(old @connections, result.signals) }
   claim if succeeds and was_valid { @carried_out(old self, target, sender, :kill, result) }
 
   // A kill always ends its target, and no other task that traps exits.
@@ -44,7 +44,7 @@ pub fn Node.kill(edit self, sender: TaskId, target: TaskId) -> Effects<R> fails 
   if target.node == @id { return @handle_kill(target, sender) }
 
   var out = Effects<R> {}
-  @peers.send(sender, target, :kill, edit out.signals)
+  @connections.send(sender, target, :kill, edit out.signals)
   out
 }
 

@@ -67,9 +67,9 @@ spec fn Node.has_cleared(self, before: Node<R>, done: [TaskId], released: [Relea
     links: @links,
     monitors: @monitors,
     names: @names,
-    peers: @peers,
+    connections: @connections,
   })
-    and @peers.is_like(before.peers)
+    and @connections.is_like(before.connections)
     and (every a: TaskId, b: TaskId {
       @is_linked(a, b) == (before.is_linked(a, b) and not done.has(a) and not done.has(b))
     })
@@ -94,7 +94,7 @@ spec fn Node.has_broken(
   out: Effects<R>,
   reason: Reason<R>,
 ) -> Bool {
-  identical(self, Node { ..before, links: @links, peers: @peers })
+  identical(self, Node { ..before, links: @links, connections: @connections })
     and @has_only_told(before, was, out, reason)
     and (every m: Monitor { firings(out.notices, m) == firings(was.notices, m) })
     and every a: TaskId, b: TaskId {
@@ -113,7 +113,7 @@ spec fn Node.has_settled(
   out: Effects<R>,
   reason: Reason<R>,
 ) -> Bool {
-  identical(self, Node { ..before, monitors: @monitors, peers: @peers })
+  identical(self, Node { ..before, monitors: @monitors, connections: @connections })
     and @has_only_told(before, was, out, reason)
     and (every a: TaskId, b: TaskId { warnings(out.notices, a, b) == warnings(was.notices, a, b) })
     and every m: Monitor {
@@ -131,7 +131,7 @@ spec fn Node.has_only_told(
   out: Effects<R>,
   reason: Reason<R>,
 ) -> Bool {
-  @peers.is_like(before.peers)
+  @connections.is_like(before.connections)
     and identical(out.stops, was.stops)
     and identical(out.released, was.released)
     and if before.is_addressed(was, reason) { @is_addressed(out, reason) }

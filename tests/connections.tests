@@ -1,4 +1,4 @@
-import ../links { NodeId, Released }
+import ../links { NodeId, Released, TaskId }
 import ./helpers {
   connected_nodes, deliver, down_notice, exit_notice, link_stop, lose_and_forget, new_node,
 }
@@ -24,6 +24,18 @@ test "a new connection counts as the loss of the open one" {
   ]
 
   expect effects.signals.is_empty() and left.is_running(supervisor)
+}
+
+test "losing a connection loses the earlier ones, and leaves a later one open" {
+  var node = new_node()
+  remote = TaskId { node: NodeId(2), number: 1 }
+  _ = node.connect(remote.node, 5)
+  (monitor, _) = node.monitor(node.spawn(), remote)
+  expect node.disconnect(remote.node, 4).is_empty() and node.is_connected(remote.node)
+
+  expect node.disconnect(remote.node, each(5, 6)).notices == [down_notice(monitor, :no_connection)]
+  expect not node.is_connected(remote.node)
+  expect node.disconnect(remote.node, 6).is_empty() and node.last_connection(remote.node) == 6
 }
 
 test "a loss that's reported for the node's own id has a number, and raises the limit" {
