@@ -85,8 +85,9 @@ pub type Node<R: Copy + Owned> {
   monitors: MonitorTable = MonitorTable.new(),
   names: Registry = Registry.new(),
   connections: ConnectionTable = ConnectionTable.new(),
-  peers: Peers = Peers.new(),
+  peers: Peers,
 }
+  claim @peers.own_id == @id
   // An open connection is its peer's last, and forgetting another peer can't change that.
   claim every peer: NodeId {
     if @connections.number(peer) is some(number) {
@@ -207,7 +208,7 @@ pub fn Node.new(id: NodeId) -> Node<R> {
 
   claim result.peer_count() == 0 and result.forget_limit() == 1 << 62
 
-  Node { id }
+  Node { id, peers: Peers.new(id) }
 }
 
 // Reports a new task. To spawn one with a link, report the link before you let the task run.

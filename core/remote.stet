@@ -10,10 +10,7 @@ pub fn Node.last_connection(self, peer: NodeId) -> Int { @peers.last_connection(
 
 // Returns how many peers this node remembers, which are those that it has begun a handshake with,
 // or whose connections have been reported made or lost, and that it hasn't forgotten since.
-pub fn Node.peer_count(self) -> Int {
-  // `disconnect` accepts this node's own id, but that doesn't make it a peer.
-  @peers.count() - if @peers.remembers(@id) { 1 } else { 0 }
-}
+pub fn Node.peer_count(self) -> Int { @peers.count() }
 
 // Reports that a handshake has begun, and returns the `last_connection` to tell the peer. The peer
 // is then remembered until it's forgotten, so forgetting others can't raise that number. Any open
@@ -99,7 +96,12 @@ pub fn Node.connect(edit self, peer: NodeId, connection: Int) -> Effects<R> fail
 // each of the peer's tasks had ended with `no_connection`. A later connection is left alone.
 pub fn Node.disconnect(edit self, peer: NodeId, connection: Int) -> Effects<R> {
   claim @has_lost(peer, connection) and @has_kept_other_connections(old self, peer)
-  claim @has_counted(old self, peer)
+  claim if peer == @id {
+    @peer_count() == (old self).peer_count()
+  } else {
+    @has_counted(old self, peer)
+  }
+
   claim @last_connection(peer) == max(connection, (old self).last_connection(peer))
   claim @forget_limit()
     == (old self).forget_limit()
@@ -107,7 +109,7 @@ pub fn Node.disconnect(edit self, peer: NodeId, connection: Int) -> Effects<R> {
   claim if connection < (old self).last_connection(peer) {
     result.is_empty()
       and identical(self, Node { ..old self, peers: @peers })
-      and if (old @peers).remembers(peer) { identical(self, old self) }
+      and if (old @peers).recorded_number(peer) is not none { identical(self, old self) }
   }
 
   claim are_by_links(result.stops)
@@ -177,7 +179,7 @@ pub fn Node.forget(edit self, peer: NodeId) fails Refusal {
   }
 
   if @is_connected(peer) { fail :still_connected(peer) }
-  if peer == @id or not @peers.remembers(peer) { return }
+  if not @peers.remembers(peer) { return }
   if @peers.is_too_high(peer) { fail :number_too_high(peer) }
   @peers.forget(peer)
 }

@@ -66,16 +66,15 @@ pub spec fn Node.has_kept_other_tasks(self, before: Node<R>, task: TaskId) -> Bo
   }
 }
 
-pub spec fn Node.remembers(self, peer: NodeId) -> Bool { peer != @id and @peers.remembers(peer) }
+pub spec fn Node.remembers(self, peer: NodeId) -> Bool { @peers.remembers(peer) }
 
 // Returns the highest `last_connection` that a peer may have when it's forgotten.
 pub spec fn Node.forget_limit(self) -> Int { @peers.forget_limit }
 
 // Whether a peer is now remembered, and has been counted if it wasn't before.
 pub spec fn Node.has_counted(self, before: Node<R>, peer: NodeId) -> Bool {
-  is_new = peer != @id and not before.remembers(peer)
-  @remembers(peer) == (peer != @id)
-    and @peer_count() == before.peer_count() + if is_new { 1 } else { 0 }
+  @remembers(peer)
+    and @peer_count() == before.peer_count() + if before.remembers(peer) { 0 } else { 1 }
 }
 
 pub spec fn Node.has_kept_other_connections(self, before: Node<R>, peer: NodeId) -> Bool {
