@@ -5,8 +5,9 @@
 
 pub module
 
+part core/connecting
 part core/ending
-part core/remote
+part core/receiving
 part core/rules
 part core/signal_rules
 part core/stop_rules
@@ -492,4 +493,13 @@ fn Node.has_spawned(self, task: TaskId) -> Bool {
 
 fn Node.check_running(self, task: TaskId) fails Refusal {
   if not @is_running(task) { fail :not_running(task) }
+}
+
+// Says why a task can't be linked to or monitored, if this node can tell without asking another.
+fn Node.absence(self, task: TaskId) -> Reason<R>? {
+  if task.node == @id {
+    if @is_running(task) { none } else { :no_task }
+  } else {
+    if @is_connected(task.node) { none } else { :no_connection }
+  }
 }

@@ -2,30 +2,6 @@
 
 part of links
 
-// Stops a running task, and spreads its exit.
-fn Node.stop(edit self, first: Stop<R>) -> Effects<R> {
-  proved require first.reason is not :normal
-  claim @only_lost(old self) and @connections.is_like(old @connections)
-  claim @connections.has_numbered(old @connections, result.signals)
-
-  spec is_ready = (old self).is_valid() and (old self).is_running(first.task)
-  claim if is_ready { @is_valid() and @stopped_first(old self, first, result) }
-
-  @running.swap_remove(first.task)
-
-  // The proof passes without this step, but only after a long search.
-  prove if is_ready { @has_valid_ids() and @has_just_lost([first.task]) }
-
-  var out = @end([first.task], first.reason)
-
-  // These steps only shorten the search too.
-  proof lead_with(first, out.stops)
-  prove every stop in out.stops { stop.task != first.task and (old self).is_running(stop.task) }
-
-  out.stops.insert(0, first)
-  out
-}
-
 // Spreads the exits of tasks that are no longer running, or no longer connected, and then tells the
 // survivors. All the stops are decided first, so that no notice goes to a task that's stopped.
 fn Node.end(edit self, take ended: List<TaskId>, reason: Reason<R>) -> Effects<R> {

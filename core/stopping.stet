@@ -1,4 +1,4 @@
-// The calls by which one task ends another. They need no link, so an unlink doesn't affect them.
+// How one task stops another. Requests and kills need no link, so an unlink doesn't affect them.
 
 part of links
 
@@ -62,4 +62,34 @@ fn Node.handle_kill(edit self, target: TaskId, sender: TaskId) -> Effects<R> {
   if not @is_running(target) { return Effects {} }
 
   @stop(Stop { task: target, cause: sender, kind: :kill, reason: :killed })
+}
+
+// Stops a running task, and spreads its exit.
+fn Node.stop(edit self, first: Stop<R>) -> Effects<R> {
+  proved require first.reason is not :normal
+  claim @only_lost(old self) and @connections.is_like(old @connections)
+  claim @connections.has_numbered(old @connections, result.signals)
+
+  spec is_ready = (old self).is_valid() and (old self).is_running(first.task)
+  claim if is_ready { @is_valid() and @stopped_first(old self, first, result) }
+
+  @running.swap_remove(first.task)
+
+  // The proof passes without this step, but only after a long search.
+  prove if is_ready { @has_valid_ids() and @has_just_lost([first.task]) }
+
+  var out = @end([first.task], first.reason)
+
+  // These steps only shorten the search too.
+  proof lead_with(first, out.stops)
+  prove every stop in out.stops { stop.task != first.task and (old self).is_running(stop.task) }
+
+  out.stops.insert(0, first)
+  out
+}
+
+// Stops that lead back to a task can follow that task's own.
+proof fn lead_with<R: Copy + Owned>(first: Stop<R>, later: [Stop<R>]) {
+  require are_by_links(later) and leads_back(later, [first.task])
+  claim starts_from([first] + later, first)
 }

@@ -174,9 +174,3 @@ spec fn Node.has_released(
       released.count_of(r) == was.count_of(r) + added
     }
 }
-
-// Stops that lead back to a task can follow that task's own.
-proof fn lead_with<R: Copy + Owned>(first: Stop<R>, later: [Stop<R>]) {
-  require are_by_links(later) and leads_back(later, [first.task])
-  claim starts_from([first] + later, first)
-}
