@@ -180,7 +180,7 @@ pub type Node<R: Copy + Owned> {
     @forget_limit() == (old self).forget_limit()
   }
   claim every pub method except [connect, disconnect, receive] {
-    @connections.has_received_same(old @connections)
+    @connections.has_taken_same(old @connections)
   }
   claim every pub method except [link, unlink, connect, disconnect, receive] {
     @connections.has_same_unlinks(old @connections)
@@ -256,13 +256,13 @@ pub fn Node.exit(edit self, task: TaskId, reason: Reason<R>) -> Effects<R> fails
   claim if succeeds { not @is_running(task) and @is_addressed(result, reason) }
   claim if succeeds { @stopped_once(old self, result.stops, task) }
   claim if succeeds {
-    are_by_links(result.stops) and leads_back(result.stops, [task])
+    are_by_links(result.stops) and leads_back_to_tasks(result.stops, [task])
   }
 
   claim if succeeds { @fired_once(old self, result.notices) }
   claim if succeeds { @connections.has_numbered(old @connections, result.signals) }
   claim if succeeds and was_valid { @kept_live_monitors(old self) and @kept_live_links(old self) }
-  claim if succeeds and was_valid { @warned_once(old self, result.notices) }
+  claim if succeeds and was_valid { @told_of_exits_once(old self, result.notices) }
   claim if succeeds and was_valid { @released_names(old self, result.released) }
   claim if succeeds and was_valid { @told_peers(old self, result.signals, reason, none) }
   claim if succeeds and was_valid and reason is not :normal { @left_no_orphans(old self) }

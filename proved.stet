@@ -6,8 +6,8 @@ part proofs/calls, proofs/remote_links, proofs/two_nodes
 import ./core/connection_table { count_for }
 import ./core/link_table { is_pair }
 import ./links {
-  Body, Effects, Monitor, Node, NodeId, Reason, Signal, Stop, TaskId, firings, says, sendings,
-  stops_of, warnings,
+  Body, Effects, Monitor, Node, NodeId, Reason, Signal, Stop, TaskId, exit_notices, firings, says,
+  sendings, stops_of,
 }
 
 // Everything that can happen to a node. The signal may be any at all, however wrong its sender is.

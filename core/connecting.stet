@@ -40,9 +40,7 @@ pub fn Node.connect(edit self, peer: NodeId, connection: Int) -> Effects<R> fail
   claim fails == (peer == @id or connection <= (old self).last_connection(peer))
   claim if succeeds { @forget_limit() == (old self).forget_limit() + 1_000 }
   claim if succeeds { @is_connected(peer) and @last_connection(peer) == connection }
-  claim if succeeds {
-    @connections.received_from(peer) == 0 and @has_counted(old self, peer)
-  }
+  claim if succeeds { @signals_taken(peer) == 0 and @has_counted(old self, peer) }
 
   claim every a: TaskId, b: TaskId {
     if succeeds and b.node == peer { @awaited_ack(a, b) is none }
@@ -56,11 +54,11 @@ pub fn Node.connect(edit self, peer: NodeId, connection: Int) -> Effects<R> fail
   claim if succeeds { @fired_once(old self, result.notices) }
   claim if succeeds { @connections.has_numbered(old @connections, result.signals) }
   claim if succeeds {
-    @is_addressed(result, :no_connection) and leads_back_to(result.stops, peer)
+    @is_addressed(result, :no_connection) and leads_back_to_peer(result.stops, peer)
   }
 
   claim if succeeds and (old self).is_valid() { @left_no_orphans(old self) }
-  claim if succeeds and (old self).is_valid() { @warned_once(old self, result.notices) }
+  claim if succeeds and (old self).is_valid() { @told_of_exits_once(old self, result.notices) }
   claim if succeeds and (old self).is_valid() { @released_names(old self, result.released) }
   claim if succeeds and (old self).is_valid() {
     @told_peers(old self, result.signals, :no_connection, none)
@@ -115,10 +113,10 @@ pub fn Node.disconnect(edit self, peer: NodeId, connection: Int) -> Effects<R> {
   claim are_by_links(result.stops)
   claim @stopped_once(old self, result.stops, none) and @fired_once(old self, result.notices)
   claim @connections.has_numbered(old @connections, result.signals)
-  claim @is_addressed(result, :no_connection) and leads_back_to(result.stops, peer)
+  claim @is_addressed(result, :no_connection) and leads_back_to_peer(result.stops, peer)
   claim if (old self).is_valid() { @kept_live_monitors(old self) and @kept_live_links(old self) }
   claim if (old self).is_valid() { @left_no_orphans(old self) }
-  claim if (old self).is_valid() { @warned_once(old self, result.notices) }
+  claim if (old self).is_valid() { @told_of_exits_once(old self, result.notices) }
   claim if (old self).is_valid() { @released_names(old self, result.released) }
   claim if (old self).is_valid() { @told_peers(old self, result.signals, :no_connection, none) }
 

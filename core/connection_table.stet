@@ -12,7 +12,7 @@ pub data Unlink { number: Int, has_relinked: Bool = false }
 type Connection {
   number: Int,
   sent: Int = 0,
-  received: Int = 0,
+  taken: Int = 0,
   // The key is the local task and then the remote one.
   unlinks: ShrinkingMap<(TaskId, TaskId), Unlink> = ShrinkingMap(),
 }
@@ -51,7 +51,7 @@ pub fn ConnectionTable.send<R: Copy + Owned>(
 ) {
   claim @is_like(old self) and @has_numbered_on(old self, old out, out)
   claim if @number(to.node) is some(connection) {
-    sent = Signal { from, to, connection, sequence: @sent_to(to.node), body: old body }
+    sent = Signal { from, to, connection, sequence: @signals_sent(to.node), body: old body }
     identical(out, old out + [sent])
   } else {
     identical(out, old out)
@@ -67,20 +67,20 @@ pub fn ConnectionTable.arrival<R: Copy + Owned>(self, signal: Signal<R>, last: I
   if signal.connection > last { return :early }
   if signal.connection < last { return :late }
   open = @by_peer.get(signal.from.node) else return :late
-  if signal.sequence <= open.received { return :late }
-  if signal.sequence - 1 == open.received { :next } else { :early }
+  if signal.sequence <= open.taken { return :late }
+  if signal.sequence - 1 == open.taken { :next } else { :early }
 }
 
-// Records that the next signal from a peer has been handled.
-pub fn ConnectionTable.count_received(edit self, peer: NodeId) {
+// Records that the next signal from a peer has been taken.
+pub fn ConnectionTable.count_taken(edit self, peer: NodeId) {
   claim @has_same_connections(old self) and @has_same_unlinks(old self)
   claim every p: NodeId {
-    @sent_to(p) == (old self).sent_to(p)
-      and @received_from(p) == (old self).received_from(p) + if p == peer { 1 } else { 0 }
+    @signals_sent(p) == (old self).signals_sent(p)
+      and @signals_taken(p) == (old self).signals_taken(p) + if p == peer { 1 } else { 0 }
   }
 
   edit open = @by_peer.get(peer) else panic("only an open connection has a next signal")
-  open.received += 1
+  open.taken += 1
 }
 
 pub fn ConnectionTable.pending_unlink(self, local: TaskId, remote: TaskId) -> Unlink? {
@@ -117,16 +117,18 @@ pub fn ConnectionTable.finish_unlink(edit self, local: TaskId, remote: TaskId, n
 pub spec fn ConnectionTable.number(self, peer: NodeId) -> Int? { @by_peer.get(peer)?.number }
 
 // Returns how many signals have been taken from the open connection to a peer.
-pub spec fn ConnectionTable.received_from(self, peer: NodeId) -> Int {
-  @by_peer.get(peer)?.received else 0
+pub spec fn ConnectionTable.signals_taken(self, peer: NodeId) -> Int {
+  @by_peer.get(peer)?.taken else 0
 }
 
 // Returns how many signals have been sent on it.
-pub spec fn ConnectionTable.sent_to(self, peer: NodeId) -> Int { @by_peer.get(peer)?.sent else 0 }
+pub spec fn ConnectionTable.signals_sent(self, peer: NodeId) -> Int {
+  @by_peer.get(peer)?.sent else 0
+}
 
 // The same, or 0 if that isn't the connection with this number.
 spec fn ConnectionTable.sent_on(self, peer: NodeId, number: Int) -> Int {
-  if @number(peer) == number { @sent_to(peer) } else { 0 }
+  if @number(peer) == number { @signals_sent(peer) } else { 0 }
 }
 
 // Whether these are the signals sent since `before`. Each is on its peer's open connection, and
@@ -139,7 +141,7 @@ pub spec fn ConnectionTable.has_numbered<R: Copy + Owned>(
   opaque
   (every peer: NodeId {
     if @number(peer) is some(connection) {
-      @sent_to(peer) == before.sent_on(peer, connection) + count_for(signals, peer)
+      @signals_sent(peer) == before.sent_on(peer, connection) + count_for(signals, peer)
     }
   })
     and every at, signal in signals {
@@ -172,8 +174,8 @@ pub spec fn ConnectionTable.has_same_connections(self, other: ConnectionTable) -
   }
 }
 
-pub spec fn ConnectionTable.has_received_same(self, other: ConnectionTable) -> Bool {
-  every peer: NodeId { @received_from(peer) == other.received_from(peer) }
+pub spec fn ConnectionTable.has_taken_same(self, other: ConnectionTable) -> Bool {
+  every peer: NodeId { @signals_taken(peer) == other.signals_taken(peer) }
 }
 
 pub spec fn ConnectionTable.has_same_unlinks(self, other: ConnectionTable) -> Bool {
@@ -182,5 +184,5 @@ pub spec fn ConnectionTable.has_same_unlinks(self, other: ConnectionTable) -> Bo
 
 // Whether two values differ only in how many signals they've sent.
 pub spec fn ConnectionTable.is_like(self, other: ConnectionTable) -> Bool {
-  @has_same_connections(other) and @has_received_same(other) and @has_same_unlinks(other)
+  @has_same_connections(other) and @has_taken_same(other) and @has_same_unlinks(other)
 }

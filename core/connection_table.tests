@@ -23,7 +23,7 @@ test "only the next signal of the open connection is next" {
   var connections = ConnectionTable.new()
   expect connections.arrival(incoming(5, 1), last: 0) == :early
   connections.open(there.node, 5)
-  connections.count_received(there.node)
+  connections.count_taken(there.node)
 
   expect connections.arrival(incoming(5, 2), last: 5) == :next
   expect [incoming(5, 1), incoming(5, Int.min_value()), incoming(4, 2)].all(

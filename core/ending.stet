@@ -7,7 +7,7 @@ part of links
 fn Node.end(edit self, take ended: List<TaskId>, reason: Reason<R>) -> Effects<R> {
   claim @only_lost(old self) and @connections.is_like(old @connections)
   claim @connections.has_numbered(old @connections, result.signals)
-  claim @stopped_once(old self, result.stops, none) and leads_back(result.stops, old ended)
+  claim @stopped_once(old self, result.stops, none) and leads_back_to_tasks(result.stops, old ended)
   claim are_by_links(result.stops)
   claim @fired_once(old self, result.notices) and @is_addressed(result, reason)
   claim if reason is :normal { @stopped_nobody(old self, result.stops) }
@@ -15,7 +15,7 @@ fn Node.end(edit self, take ended: List<TaskId>, reason: Reason<R>) -> Effects<R
   spec is_ready = (old self).has_valid_ids() and (old self).has_just_lost(old ended)
   claim if is_ready { @is_valid() }
   claim if is_ready { @kept_live_monitors(old self) and @kept_live_links(old self) }
-  claim if is_ready { @warned_once(old self, result.notices) }
+  claim if is_ready { @told_of_exits_once(old self, result.notices) }
   claim if is_ready { @released_names(old self, result.released) }
   claim if is_ready { @told_peers(old self, result.signals, reason, none) }
   claim if is_ready and reason is not :normal { @left_no_orphans(old self) }
@@ -32,7 +32,10 @@ fn Node.end(edit self, take ended: List<TaskId>, reason: Reason<R>) -> Effects<R
     invariant @has_cleared(before, ended[..at], out.released) and identical(out.stops, stops)
     invariant @connections.has_numbered(before.connections, out.signals)
     invariant @fired_once(before, out.notices) and @is_addressed(out, reason)
-    invariant if ended.all(each => not @is_running(each)) { @warned_once(before, out.notices) }
+    invariant if ended.all(each => not @is_running(each)) {
+      @told_of_exits_once(before, out.notices)
+    }
+
     invariant if is_ready { @has_added_news(before, [], out.signals, reason) }
 
     prove if is_ready { @can_report(task) }

@@ -11,7 +11,7 @@ pub fn Node.receive(edit self, signal: Signal<R>) -> Effects<R> fails Refusal {
   claim succeeds == (signal.to.node == @id and (is_next or is_late))
   claim every peer: NodeId {
     taken = if succeeds and is_next and peer == signal.from.node { 1 } else { 0 }
-    @connections.received_from(peer) == (old @connections).received_from(peer) + taken
+    @signals_taken(peer) == (old self).signals_taken(peer) + taken
   }
 
   claim if succeeds { @connections.has_numbered(old @connections, result.signals) }
@@ -60,7 +60,7 @@ pub fn Node.receive(edit self, signal: Signal<R>) -> Effects<R> fails Refusal {
     :early => fail :too_early
     :late => Effects {}
     :next => {
-      @connections.count_received(signal.from.node)
+      @connections.count_taken(signal.from.node)
 
       // These steps only shorten the search.
       prove is_next and @is_valid() == (old self).is_valid()
@@ -104,7 +104,7 @@ fn Node.handle(edit self, local: TaskId, remote: TaskId, body: Body<R>) -> Effec
   claim if (old self).is_valid() and not is_aimed(body) { are_by_links(result.stops) }
   claim if not is_fatal(body) { @stopped_nobody(old self, result.stops) }
   claim @connections.has_same_connections(old @connections)
-    and @connections.has_received_same(old @connections)
+    and @connections.has_taken_same(old @connections)
   claim @only_lost_tasks(old self) and @connections.has_numbered(old @connections, result.signals)
 
   var out = Effects<R> {}

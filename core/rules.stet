@@ -88,7 +88,7 @@ pub spec fn Node.has_kept_other_connections(self, before: Node<R>, peer: NodeId)
         @is_connected(p) == before.is_connected(p)
           and @remembers(p) == before.remembers(p)
           and @last_connection(p) == before.last_connection(p)
-          and @connections.received_from(p) == before.connections.received_from(p)
+          and @signals_taken(p) == before.signals_taken(p)
       }
     }
 }
@@ -160,7 +160,7 @@ pub spec fn stops_of<R: Copy + Owned>(stops: [Stop<R>], task: TaskId) -> Int {
 }
 
 // Counts the notices that tell one task of a linked task's exit.
-pub spec fn warnings<R: Copy + Owned>(notices: [Notice<R>], to: TaskId, about: TaskId) -> Int {
+pub spec fn exit_notices<R: Copy + Owned>(notices: [Notice<R>], to: TaskId, about: TaskId) -> Int {
   notices.count(notice => notice.kind is :exit and notice.to == to and notice.about == about)
 }
 
@@ -190,14 +190,14 @@ pub spec fn are_by_links<R: Copy + Owned>(stops: [Stop<R>]) -> Bool {
 }
 
 // Each stop's cause is one of the tasks that ended first, or else an earlier stop's task.
-pub spec fn leads_back<R: Copy + Owned>(stops: [Stop<R>], origins: [TaskId]) -> Bool {
+pub spec fn leads_back_to_tasks<R: Copy + Owned>(stops: [Stop<R>], origins: [TaskId]) -> Bool {
   every at, stop in stops {
     origins.has(stop.cause) or stops[..at].any(earlier => earlier.task == stop.cause)
   }
 }
 
 // Each stop's cause is a task on this peer, or else an earlier stop's task.
-pub spec fn leads_back_to<R: Copy + Owned>(stops: [Stop<R>], peer: NodeId) -> Bool {
+pub spec fn leads_back_to_peer<R: Copy + Owned>(stops: [Stop<R>], peer: NodeId) -> Bool {
   every at, stop in stops {
     stop.cause.node == peer or stops[..at].any(earlier => earlier.task == stop.cause)
   }
@@ -211,9 +211,9 @@ pub spec fn Node.left_no_orphans(self, before: Node<R>) -> Bool {
 }
 
 // A task that traps exits is told once of each link that it lost. No other task is told of an exit.
-pub spec fn Node.warned_once(self, before: Node<R>, notices: [Notice<R>]) -> Bool {
+pub spec fn Node.told_of_exits_once(self, before: Node<R>, notices: [Notice<R>]) -> Bool {
   every a: TaskId, b: TaskId {
-    warnings(notices, a, b)
+    exit_notices(notices, a, b)
       == if before.is_linked(a, b) and not @is_linked(a, b) and @traps_exits(a) { 1 } else { 0 }
   }
 }
@@ -244,9 +244,9 @@ pub spec fn Node.took_exit(
 ) -> Bool {
   not @is_linked(to, from)
     and @is_addressed(out, reason)
-    and @warned_once(before, out.notices)
+    and @told_of_exits_once(before, out.notices)
     and @told_peers(before, out.signals, reason, (to, from))
-    and leads_back(out.stops, [from])
+    and leads_back_to_tasks(out.stops, [from])
     and (every stop in out.stops { (stop.cause == from) == (stop.task == to) })
     and if reason is not :normal { @left_no_orphans(before) }
 }
@@ -324,13 +324,13 @@ pub spec fn Node.is_next(self, signal: Signal<R>) -> Bool {
   peer = signal.from.node
   @is_connected(peer)
     and signal.connection == @last_connection(peer)
-    and signal.sequence == @connections.received_from(peer) + 1
+    and signal.sequence == @signals_taken(peer) + 1
 }
 
 // Whether a connection was lost, or else its signal with this number has already been taken.
 pub spec fn Node.has_passed(self, peer: NodeId, connection: Int, sequence: Int) -> Bool {
   @has_lost(peer, connection)
-    or (connection == @last_connection(peer) and sequence <= @connections.received_from(peer))
+    or (connection == @last_connection(peer) and sequence <= @signals_taken(peer))
 }
 
 // Whether a signal is a request to end or a kill.

@@ -4,10 +4,10 @@
 part of links
 
 // Returns how many signals have been sent on the open connection to a peer.
-pub spec fn Node.signals_sent(self, peer: NodeId) -> Int { @connections.sent_to(peer) }
+pub spec fn Node.signals_sent(self, peer: NodeId) -> Int { @connections.signals_sent(peer) }
 
 // Returns how many signals have been taken from it.
-pub spec fn Node.signals_taken(self, peer: NodeId) -> Int { @connections.received_from(peer) }
+pub spec fn Node.signals_taken(self, peer: NodeId) -> Int { @connections.signals_taken(peer) }
 
 // Whether just this signal was sent. Nothing is sent if there's no body, or no connection for it.
 pub spec fn Node.sent_just(

@@ -50,7 +50,7 @@ pub spec fn Node.stopped_first(self, before: Node<R>, first: Stop<R>, out: Effec
     and @is_addressed(out, first.reason)
     and @left_no_orphans(before)
     and @kept_live_links(before)
-    and @warned_once(before, out.notices)
+    and @told_of_exits_once(before, out.notices)
     and @kept_live_monitors(before)
     and @fired_once(before, out.notices)
     and @released_names(before, out.released)

@@ -90,6 +90,6 @@ fn Node.stop(edit self, first: Stop<R>) -> Effects<R> {
 
 // Stops that lead back to a task can follow that task's own.
 proof fn lead_with<R: Copy + Owned>(first: Stop<R>, later: [Stop<R>]) {
-  require are_by_links(later) and leads_back(later, [first.task])
+  require are_by_links(later) and leads_back_to_tasks(later, [first.task])
   claim starts_from([first] + later, first)
 }

@@ -111,7 +111,7 @@ fn apply(edit node: Node<Text>, call: Call) -> Effects<Text> {
     prove if (old node).is_linked(a, b) { not result.stops.any(stop => stop.task == b) }
     prove not result.stops.any(stop => stop.task == a and stop.cause == b and stop.kind is :link)
 
-    prove warnings(result.notices, a, b) == 0
+    prove exit_notices(result.notices, a, b) == 0
   }
 
   var out = Effects<Text> {}

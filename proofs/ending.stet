@@ -49,7 +49,7 @@ spec fn Node.has_spread(
   identical(self, Node { ..before, running: @running })
     and @stopped_once(before, stops, none)
     and are_by_links(stops)
-    and leads_back(stops, origins)
+    and leads_back_to_tasks(stops, origins)
     and (every stop in stops { identical(stop.reason, reason) })
     and (every t: TaskId {
       if @is_running(t) {
@@ -101,7 +101,7 @@ spec fn Node.has_broken(
       is_broken = (a == ended and done.has(b)) or (b == ended and done.has(a))
       added = if b == ended and done.has(a) and @traps_exits(a) { 1 } else { 0 }
       @is_linked(a, b) == (before.is_linked(a, b) and not is_broken)
-        and warnings(out.notices, a, b) == warnings(was.notices, a, b) + added
+        and exit_notices(out.notices, a, b) == exit_notices(was.notices, a, b) + added
     }
 }
 
@@ -115,7 +115,9 @@ spec fn Node.has_settled(
 ) -> Bool {
   identical(self, Node { ..before, monitors: @monitors, connections: @connections })
     and @has_only_told(before, was, out, reason)
-    and (every a: TaskId, b: TaskId { warnings(out.notices, a, b) == warnings(was.notices, a, b) })
+    and (every a: TaskId, b: TaskId {
+      exit_notices(out.notices, a, b) == exit_notices(was.notices, a, b)
+    })
     and every m: Monitor {
       added = if done.has(m) and @is_running(m.watcher) { 1 } else { 0 }
       @is_pending(m) == (before.is_pending(m) and not done.has(m))
