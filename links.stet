@@ -5,14 +5,12 @@
 
 pub module
 
-part core/connecting
-part core/ending
-part core/receiving
-part core/rules
-part core/signal_rules
-part core/stop_rules
-part core/stopping
-part proofs/ending
+// The other calls, and what follows from them.
+part core/connecting, core/ending, core/receiving, core/stopping
+
+// The terms of the claims, which core/rules.stet lists, and of their proofs.
+part core/rules, core/exit_rules, core/peer_rules, core/signal_rules, core/stop_rules
+part core/unlink_rules, proofs/ending
 
 import ./core/connection_table { ConnectionTable }
 import ./core/effects { down_notice }

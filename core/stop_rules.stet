@@ -1,6 +1,63 @@
-// The terms in which the claims say what a request or a kill does. None of this is compiled.
+// The terms in which the claims say which tasks are stopped, and why.
 
 part of links
+
+// Any stop
+
+// Counts the stops for a task.
+pub spec fn stops_of<R: Copy + Owned>(stops: [Stop<R>], task: TaskId) -> Int {
+  stops.count(stop => stop.task == task)
+}
+
+// The tasks that are no longer running are listed once each, apart from one that reported its own
+// exit.
+pub spec fn Node.listed_once(self, before: Node<R>, stops: [Stop<R>], reported: TaskId?) -> Bool {
+  every t: TaskId {
+    stops_of(stops, t)
+      == if before.is_running(t) and not @is_running(t) and reported != t { 1 } else { 0 }
+  }
+}
+
+// Whether one task's abnormal exit would stop another through a link.
+pub spec fn Node.is_exposed(self, task: TaskId, cause: TaskId) -> Bool {
+  @is_linked(cause, task) and not @traps_exits(task)
+}
+
+// The stops are listed once each, and each task that a link stopped was exposed to its cause.
+pub spec fn Node.stopped_once(self, before: Node<R>, stops: [Stop<R>], reported: TaskId?) -> Bool {
+  @listed_once(before, stops, reported) and every stop in stops {
+    if stop.kind is :link { before.is_exposed(stop.task, stop.cause) }
+  }
+}
+
+pub spec fn Node.stopped_nobody(self, before: Node<R>, stops: [Stop<R>]) -> Bool {
+  stops.is_empty() and identical(@running, before.running)
+}
+
+// Stops through links
+
+pub spec fn are_by_links<R: Copy + Owned>(stops: [Stop<R>]) -> Bool {
+  every stop in stops { stop.kind is :link }
+}
+
+// Each stop's cause is one of the tasks that ended first, or else an earlier stop's task.
+pub spec fn leads_back_to_tasks<R: Copy + Owned>(stops: [Stop<R>], origins: [TaskId]) -> Bool {
+  every at, stop in stops {
+    origins.has(stop.cause) or stops[..at].any(earlier => earlier.task == stop.cause)
+  }
+}
+
+// Each stop's cause is a task on this peer, or else an earlier stop's task.
+pub spec fn leads_back_to_peer<R: Copy + Owned>(stops: [Stop<R>], peer: NodeId) -> Bool {
+  every at, stop in stops {
+    stop.cause.node == peer or stops[..at].any(earlier => earlier.task == stop.cause)
+  }
+}
+
+// Requests and kills
+
+// Whether a signal is a request to end or a kill.
+pub spec fn is_aimed<R: Copy + Owned>(body: Body<R>) -> Bool { body is :exit_request(_) | :kill }
 
 // Returns the stop that a request or a kill is owed, if its target is on this node.
 pub spec fn Node.stop_for(self, to: TaskId, from: TaskId, body: Body<R>) -> Stop<R>? {
