@@ -1,7 +1,7 @@
 // Laws about whole runs of calls. Each is a function that makes the real calls, and is only here
 // for its proof. The package's users can't import this file.
 
-part proofs/calls, proofs/remote_links, proofs/two_nodes
+part proofs/calls, proofs/remote_links, proofs/remote_monitors, proofs/two_nodes
 
 import ./core/connection_table { count_for }
 import ./core/link_table { is_pair }
@@ -198,18 +198,18 @@ pub fn unlink_and_wait(
   outs
 }
 
-// Whether a call answers this unlink, replaces it with a newer one or is about its connection.
+// Whether a call answers this unlink, replaces it with a newer one or changes its connection.
 fn Call.ends_wait(self, task: TaskId, other: TaskId, number: Int) -> Bool {
   match self {
     :receive(signal) =>
       signal.from == other and signal.to == task and signal.body == :unlink_ack(number)
     :unlink(a, b) => a == task and b == other
-    else => @is_about(other.node)
+    else => @connects_or_disconnects(other.node)
   }
 }
 
 // Whether a call makes or loses a connection to this peer.
-fn Call.is_about(self, peer: NodeId) -> Bool {
+fn Call.connects_or_disconnects(self, peer: NodeId) -> Bool {
   self is :connect(given, _) | :disconnect(given, _) and given == peer
 }
 
@@ -217,7 +217,7 @@ fn Call.is_about(self, peer: NodeId) -> Bool {
 // reports the agreed number. If that number was high enough at the start, it's accepted.
 pub fn finish_handshake(edit node: Node<Text>, peer: NodeId, calls: [Call], connection: Int) {
   proved require node.is_valid() and peer != node.id
-  proved require not calls.any(call => call.is_about(peer) or call.forgets(peer))
+  proved require not calls.any(call => call.connects_or_disconnects(peer) or call.forgets(peer))
   claim succeeds == (connection > (old node).last_connection(peer))
 
   node.begin_handshake(peer)
@@ -238,7 +238,7 @@ type NoNumberLeft {}
 // Makes any calls about other peers, with any numbers, and as many as a list can hold (2^48). A new
 // peer can then connect with the usual number, go and be forgotten.
 pub fn serve_newcomer(id: NodeId, calls: [Call], peer: NodeId) -> Node<Text> {
-  proved require peer != id and not calls.any(call => call.is_about(peer))
+  proved require peer != id and not calls.any(call => call.connects_or_disconnects(peer))
   claim succeeds
   claim if succeeds { not result.remembers(peer) }
 

@@ -61,14 +61,14 @@ fn Node.end(edit self, take ended: List<TaskId>, reason: Reason<R>) -> Effects<R
 // Stops each task that's linked to an ended one and doesn't trap exits, and adds it to `ended`.
 fn Node.spread(edit self, edit ended: List<TaskId>, reason: Reason<R>) -> List<Stop<R>> {
   claim @has_spread(old self, old ended, ended, result, reason)
-  claim every cause in ended { @is_shielded_from(cause) }
+  claim every cause in ended { @has_only_trapping_partners(cause) }
   claim terminates
 
   var stops = List<Stop<R>>(), next = 0
   while next < ended.size {
     decreases @running.size + ended.size - next
     invariant @has_spread(old self, old ended, ended, stops, reason)
-    invariant every done in ended[..next] { @is_shielded_from(done) }
+    invariant every done in ended[..next] { @has_only_trapping_partners(done) }
 
     cause = ended[next]
     partners = @links.partners_of(cause)
@@ -76,7 +76,7 @@ fn Node.spread(edit self, edit ended: List<TaskId>, reason: Reason<R>) -> List<S
     for at, task in partners {
       invariant @has_spread(old self, old ended, ended, stops, reason)
       invariant @running.size + ended.size == total and next < ended.size and ended[next] == cause
-      invariant every done in ended[..next] { @is_shielded_from(done) }
+      invariant every done in ended[..next] { @has_only_trapping_partners(done) }
       invariant every done in partners[..at] { not @is_running(done) or @traps_exits(done) }
 
       if @is_running(task) and not @traps_exits(task) {

@@ -41,27 +41,30 @@ fn apply(edit node: Node<Text>, call: Call) -> Effects<Text> {
   }
 
   claim every peer: NodeId {
-    if (old node).remembers(peer) and not call.is_about(peer) and not call.forgets(peer) {
+    if (old node).remembers(peer)
+        and not call.connects_or_disconnects(peer)
+        and not call.forgets(peer) {
       node.remembers(peer) and node.last_connection(peer) == (old node).last_connection(peer)
     }
   }
 
   claim (old node).forget_limit() <= node.forget_limit() <= (old node).forget_limit() + 1_000
   claim every peer: NodeId {
-    if (old node).last_connection(peer) <= (old node).forget_limit() and not call.is_about(peer) {
+    if (old node).last_connection(peer) <= (old node).forget_limit()
+        and not call.connects_or_disconnects(peer) {
       node.last_connection(peer) <= node.forget_limit()
     }
   }
 
   // The rest, apart from the last, are for the law about two nodes.
   claim every peer: NodeId {
-    if (old node).is_connected(peer) and not call.is_about(peer) {
+    if (old node).is_connected(peer) and not call.connects_or_disconnects(peer) {
       kept_connection(old node, node, peer, result.signals)
     }
   }
 
   claim every peer: NodeId {
-    if not call.is_about(peer) {
+    if not call.connects_or_disconnects(peer) {
       is_taken = call is :receive(signal)
         and signal.to.node == node.id
         and signal.from.node == peer
@@ -74,25 +77,27 @@ fn apply(edit node: Node<Text>, call: Call) -> Effects<Text> {
   claim every m: Monitor {
     if m.watcher.node == node.id
         and (old node).is_connected(m.target.node)
-        and not call.is_about(m.target.node) {
+        and not call.connects_or_disconnects(m.target.node) {
       acted_as_watcher(old node, node, call, result.signals, m)
     }
   } by {
-    read_news(old node, node, call, result.signals, m)
+    read_monitor_news(old node, node, call, result.signals, m)
   }
 
   claim every m: Monitor {
     if m.target.node == node.id
         and (old node).is_connected(m.watcher.node)
-        and not call.is_about(m.watcher.node) {
+        and not call.connects_or_disconnects(m.watcher.node) {
       acted_as_target(old node, node, call, result.signals, m)
     }
   } by {
-    read_news(old node, node, call, result.signals, m)
+    read_monitor_news(old node, node, call, result.signals, m)
   }
 
   claim every a: TaskId, b: TaskId {
-    if a.node == node.id and (old node).is_connected(b.node) and not call.is_about(b.node) {
+    if a.node == node.id
+        and (old node).is_connected(b.node)
+        and not call.connects_or_disconnects(b.node) {
       acted_as_partner(old node, node, call, result.signals, a, b)
     }
   } by {
@@ -101,7 +106,7 @@ fn apply(edit node: Node<Text>, call: Call) -> Effects<Text> {
 
   // A link that was removed, or whose unlink is pending, affects nobody.
   claim every a: TaskId, b: TaskId {
-    if is_shielded(old node, call, a, b) { not affects(result, a, b) }
+    if is_past_link(old node, call, a, b) { not affects(result, a, b) }
   } by {
     prove if (old node).is_linked(a, b) {
       node.is_connected(b.node) and not (old node).is_running(b)
@@ -140,7 +145,7 @@ fn apply(edit node: Node<Text>, call: Call) -> Effects<Text> {
 }
 
 // Whether a task has no link to another and isn't asking for one, or else awaits an acknowledgment.
-spec fn is_shielded(node: Node<Text>, call: Call, a: TaskId, b: TaskId) -> Bool {
+spec fn is_past_link(node: Node<Text>, call: Call, a: TaskId, b: TaskId) -> Bool {
   (not node.is_linked(a, b) and not call.asks_to_link(a, b))
-    or (node.awaited_ack(a, b) is not none and not call.is_about(b.node))
+    or (node.awaited_ack(a, b) is not none and not call.connects_or_disconnects(b.node))
 }

@@ -32,7 +32,7 @@ spec fn Node.only_lost(self, before: Node<R>) -> Bool {
 }
 
 // Whether each running task that's linked to this one traps exits.
-spec fn Node.is_shielded_from(self, cause: TaskId) -> Bool {
+spec fn Node.has_only_trapping_partners(self, cause: TaskId) -> Bool {
   every t: TaskId {
     if @is_linked(cause, t) and @is_running(t) { @traps_exits(t) }
   }

@@ -1,4 +1,5 @@
-// What's true of a link between two nodes' tasks, while neither of them unlinks.
+// What's true of a link between two nodes' tasks, while neither of them unlinks, for the law
+// `run_two_nodes`.
 
 part of proved
 

@@ -1,4 +1,5 @@
-// Two nodes, and the signals in flight between them.
+// Two nodes, and the signals in flight between them, for the law `run_two_nodes`. What those
+// signals say is in remote_monitors.stet and remote_links.stet.
 
 part of proved
 
@@ -20,55 +21,9 @@ spec fn kept_connection(
     }
 }
 
-// What a signal says about a monitor.
-type Topic = request | removal | down
-
-spec fn is_on(signal: Signal<Text>, topic: Topic, m: Monitor) -> Bool {
-  match topic {
-    :request => says(signal, m.watcher, m.target, :monitor(m.number))
-    :removal => says(signal, m.watcher, m.target, :demonitor(m.number))
-    :down => signal.from == m.target
-      and signal.to == m.watcher
-      and signal.body is :down(number, _)
-      and number == m.number
-  }
-}
-
-spec fn carries(signals: [Signal<Text>], topic: Topic, m: Monitor) -> Bool {
-  signals.any(signal => is_on(signal, topic, m))
-}
-
-spec fn takes(node: Node<Text>, call: Call, topic: Topic, m: Monitor) -> Bool {
-  call is :receive(signal) and node.is_next(signal) and is_on(signal, topic, m)
-}
-
-// A watcher's node asks for each new monitor, and only withdraws one that it has given up.
-spec fn acted_as_watcher(
-  before: Node<Text>,
-  node: Node<Text>,
-  call: Call,
-  signals: [Signal<Text>],
-  m: Monitor,
-) -> Bool {
-  (if node.is_pending(m) and not before.is_pending(m) { carries(signals, :request, m) })
-    and (if carries(signals, :removal, m) { before.is_pending(m) and not node.is_pending(m) })
-    and if takes(before, call, :down, m) { not node.is_pending(m) }
-}
-
-// A target's node keeps a monitor until it's withdrawn, or else says that it's down.
-spec fn acted_as_target(
-  before: Node<Text>,
-  node: Node<Text>,
-  call: Call,
-  signals: [Signal<Text>],
-  m: Monitor,
-) -> Bool {
-  if before.is_pending(m) or takes(before, call, :request, m) {
-    node.is_pending(m) or carries(signals, :down, m) or takes(before, call, :removal, m)
-  }
-}
-
-// Returns the reason that tasks end with, if this call ends any.
+// Returns the reason that tasks end with, if this call ends any. For any other call the answer is
+// arbitrary, which is harmless: `read_monitor_news` and `read_link_news` only conclude something
+// if `told_peers` holds with this reason, so a wrong one can't make a false claim provable.
 spec fn Call.reason(self) -> Reason<Text> {
   match self {
     :exit(_, reason) | :request_exit(_, _, reason) => reason
@@ -85,29 +40,6 @@ spec fn Call.reason(self) -> Reason<Text> {
 // Returns the link whose other end already knows of this call.
 spec fn Call.informed(self) -> (TaskId, TaskId)? {
   if self is :receive(signal) and signal.body is :exit(_) { (signal.to, signal.from) } else { none }
-}
-
-// Turns what `told_peers` counts into what the signals carry.
-proof fn read_news(
-  before: Node<Text>,
-  node: Node<Text>,
-  call: Call,
-  signals: [Signal<Text>],
-  m: Monitor,
-) {
-  spec reason = call.reason()
-  claim if node.told_peers(before, signals, reason, call.informed()) {
-    (if carries(signals, :removal, m) { node.dropped(before, m) })
-      and if node.is_news(before, m.target, m.watcher, :down(m.number, reason), reason) {
-        carries(signals, :down, m)
-      }
-  }
-
-  prove carries(signals, :removal, m)
-    == (sendings(signals, m.watcher, m.target, :demonitor(m.number)) > 0)
-  prove if sendings(signals, m.target, m.watcher, :down(m.number, reason)) > 0 {
-    carries(signals, :down, m)
-  }
 }
 
 // Something that happens to one of two connected nodes.
@@ -133,23 +65,6 @@ spec fn is_wire(from: Node<Text>, to: Node<Text>, wire: [Signal<Text>]) -> Bool 
     }
 }
 
-// Each of a node's monitors of its peer's tasks is known there, or else its request or its answer
-// is in flight. No removal is in flight for it.
-spec fn is_covered(
-  node: Node<Text>,
-  peer: Node<Text>,
-  outbox: [Signal<Text>],
-  inbox: [Signal<Text>],
-) -> Bool {
-  every m: Monitor {
-    if m.watcher.node == node.id and m.target.node == peer.id {
-      (if node.is_pending(m) {
-        peer.is_pending(m) or carries(outbox, :request, m) or carries(inbox, :down, m)
-      }) and if carries(outbox, :removal, m) { node.has_made(m) and not node.is_pending(m) }
-    }
-  }
-}
-
 spec fn is_in_step(
   node: Node<Text>,
   peer: Node<Text>,
@@ -160,8 +75,8 @@ spec fn is_in_step(
     and peer.is_valid()
     and is_wire(node, peer, outbox)
     and is_wire(peer, node, inbox)
-    and is_covered(node, peer, outbox, inbox)
-    and is_covered(peer, node, inbox, outbox)
+    and are_monitors_covered(node, peer, outbox, inbox)
+    and are_monitors_covered(peer, node, inbox, outbox)
 }
 
 // Makes a call, and puts its signals for the peer in flight. The connection between the two stays
@@ -181,7 +96,10 @@ fn act(
     }
   }
 
-  if event is :call(call) and (call.is_about(peer.id) or call.is_from(peer.id)) { return }
+  if event is :call(call) and (call.connects_or_disconnects(peer.id) or call.is_from(peer.id)) {
+    return
+  }
+
   if event is :deliver and inbox.is_empty() { return }
   call: Call = match event {
     :call(given) => given
@@ -192,9 +110,10 @@ fn act(
   post(sent, peer.id, edit outbox)
   prove is_wire(node, peer, outbox)
   prove is_wire(peer, node, inbox)
-  prove every m: Monitor, topic: Topic {
-    carries(old inbox, topic, m)
-      == (carries(inbox, topic, m) or (event is :deliver and takes(old node, call, topic, m)))
+  prove every m: Monitor, topic: MonitorTopic {
+    carries_monitor(old inbox, topic, m)
+      == (carries_monitor(inbox, topic, m)
+        or (event is :deliver and takes_monitor(old node, call, topic, m)))
   }
 
   prove every a: TaskId, b: TaskId, topic: LinkTopic {
@@ -203,8 +122,8 @@ fn act(
         or (event is :deliver and takes_link(old node, call, topic, a, b)))
   }
 
-  prove is_covered(node, peer, outbox, inbox)
-  prove is_covered(peer, node, inbox, outbox)
+  prove are_monitors_covered(node, peer, outbox, inbox)
+  prove are_monitors_covered(peer, node, inbox, outbox)
   prove every a: TaskId, b: TaskId {
     if is_link_in_step(old node, peer, old outbox, old inbox, a, b) and not event.unlinks(a, b) {
       is_link_in_step(node, peer, outbox, inbox, a, b)
