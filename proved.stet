@@ -1,13 +1,14 @@
 // Laws about whole runs of calls. Each is a function that makes the real calls, and is only here
-// for its proof. The package's users can't import this file.
+// for its proof. The package's users can't import this file. Each law rests on the claims that
+// proofs/calls.stet lists under its name.
 
-part proofs/calls, proofs/remote_links, proofs/remote_monitors, proofs/two_nodes
+part proofs/calls, proofs/one_node, proofs/remote_links, proofs/remote_monitors, proofs/two_nodes
 
 import ./core/connection_table { count_for }
 import ./core/link_table { is_pair }
 import ./links {
-  Body, Effects, Monitor, Node, NodeId, Reason, Signal, Stop, TaskId, exit_notices, firings, says,
-  sendings, stops_of,
+  Body, Effects, Monitor, Node, NodeId, Notice, Reason, Signal, Stop, TaskId, exit_notices, firings,
+  says, sendings, stops_of,
 }
 
 // Everything that can happen to a node. The signal may be any at all, however wrong its sender is.

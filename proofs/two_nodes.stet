@@ -3,6 +3,33 @@
 
 part of proved
 
+// Whether a node is connected to a peer, and this call neither loses nor replaces that connection.
+spec fn stays_connected(node: Node<Text>, call: Call, peer: NodeId) -> Bool {
+  node.is_connected(peer) and not call.connects_or_disconnects(peer)
+}
+
+// A call sends only from its own node, numbers its signals in order, and takes only the next one.
+spec fn kept_signals_in_order(
+  before: Node<Text>,
+  node: Node<Text>,
+  call: Call,
+  signals: [Signal<Text>],
+) -> Bool {
+  (every signal in signals { signal.from.node == node.id })
+    and (every peer: NodeId {
+      if stays_connected(before, call, peer) { kept_connection(before, node, peer, signals) }
+    })
+    and every peer: NodeId {
+      if not call.connects_or_disconnects(peer) {
+        is_taken = call is :receive(signal)
+          and signal.to.node == node.id
+          and signal.from.node == peer
+          and before.is_next(signal)
+        node.signals_taken(peer) == before.signals_taken(peer) + if is_taken { 1 } else { 0 }
+      }
+    }
+}
+
 // Whether a connection is still open, and its signals among these go on from its earlier ones.
 spec fn kept_connection(
   before: Node<Text>,
