@@ -1,7 +1,7 @@
-import ../links { NodeId, Refusal, Released, Signal, TaskId }
+import ../links { NodeId, Released, Signal, TaskId }
 import ./helpers {
-  boom, bytes_held, connect, connected_nodes, deliver, down_notice, exit_notice, kill_stop,
-  link_failed, link_stop, lose_and_forget, new_node,
+  boom, connect, connected_nodes, deliver, down_notice, exit_notice, kill_stop, link_failed,
+  link_stop, lose_and_forget, new_node,
 }
 
 test "a peer counts once, from when a connection to it is reported made or lost" {
@@ -48,7 +48,6 @@ test "a connected peer can't be forgotten" {
   _ = deliver(left.link(a, b), edit right)
 
   expect left.forget(right.id) fails :still_connected(right.id)
-  expect "{Refusal.still_connected(right.id)}" == "node 2 is still connected"
   expect left.peer_count() == 1
   expect deliver(right.exit(b, boom), edit left).stops == [link_stop(a, b, boom)]
 }
@@ -190,8 +189,6 @@ test "a peer over the limit is remembered until other connections have raised it
   expect node.forget(peer) fails :still_connected(peer)
   for _ in 0..2 { _ = node.disconnect(peer, highest_at_first + 1) }
   expect node.forget(peer) fails :number_too_high(peer)
-  expect "{Refusal.number_too_high(peer)}"
-    == "node 2 has too high a connection number to be forgotten"
   expect node.peer_count() == 1 and node.last_connection(NodeId(3)) == 0
 
   _ = if each(true, false) { node.connect(NodeId(3), 1) } else { node.disconnect(NodeId(3), 1) }
@@ -245,45 +242,4 @@ test "after one at the limit, a peer can be forgotten however often it has come 
 
   lose_and_forget(edit node, NodeId(3))
   expect node.peer_count() == 0
-}
-
-test "a node's memory doesn't grow as peers come and are forgotten" {
-  var node = new_node(1), early_bytes = 0
-  a = node.spawn()
-  for count in 1..=20_000 {
-    peer = NodeId(count + 1)
-    connection = node.last_connection(peer) + 1
-    _ = node.connect(peer, connection)
-    (monitor, _) = node.monitor(a, TaskId { node: peer, number: 1 })
-    expect node.disconnect(peer, connection).notices == [down_notice(monitor, :no_connection)]
-    node.forget(peer)
-    if count == 1_000 { early_bytes = bytes_held(node) }
-  }
-
-  expect node.peer_count() == 0 and bytes_held(node) == early_bytes
-}
-
-test "a node gives back the memory of peers that it remembered all at once" {
-  var (node, other) = connected_nodes()
-  a = node.spawn()
-  b = other.spawn()
-  _ = deliver(node.link(a, b), edit other)
-  (monitor, _) = node.monitor(a, b)
-  server = node.spawn(traps_exits: true)
-  bytes_at_first = bytes_held(node)
-
-  for id in 3..20_000 {
-    client = TaskId { node: NodeId(id), number: 1 }
-    _ = node.connect(client.node, 1)
-    _ = node.link(server, client)
-    _ = node.monitor(server, client)
-  }
-
-  expect bytes_held(node) > 100 * bytes_at_first
-
-  for id in 3..20_000 { lose_and_forget(edit node, NodeId(id)) }
-  expect node.peer_count() == 1 and bytes_held(node) < 2 * bytes_at_first
-
-  expect node.is_pending(monitor)
-  expect deliver(other.exit(b, boom), edit node).stops == [link_stop(a, b, boom)]
 }

@@ -1,7 +1,11 @@
-// In each of these, a node has a crowd of something in each of many turns, but never two at once.
+// A node's memory mustn't grow with what has come and gone. In most of these, it has a crowd of
+// something in each of many turns, but never two at once. crowds.tests generates more of them.
 
 import ../links { Node, NodeId, Signal, TaskId }
-import ./helpers { bytes_held, connect, deliver, lose_and_forget, new_node }
+import ./helpers {
+  boom, bytes_held, connect, connected_nodes, deliver, down_notice, link_stop, lose_and_forget,
+  new_node,
+}
 
 const turns = 1_000
 const crowd_size = 1_000
@@ -105,4 +109,45 @@ test "memory doesn't grow with bursts of one task's watchers" {
     for task in crowd { _ = node.monitor(task, worker) }
     for task in crowd { _ = node.exit(task, :normal) }
   })
+}
+
+test "a node's memory doesn't grow as peers come and are forgotten" {
+  var node = new_node(1), early_bytes = 0
+  a = node.spawn()
+  for count in 1..=20_000 {
+    peer = NodeId(count + 1)
+    connection = node.last_connection(peer) + 1
+    _ = node.connect(peer, connection)
+    (monitor, _) = node.monitor(a, TaskId { node: peer, number: 1 })
+    expect node.disconnect(peer, connection).notices == [down_notice(monitor, :no_connection)]
+    node.forget(peer)
+    if count == 1_000 { early_bytes = bytes_held(node) }
+  }
+
+  expect node.peer_count() == 0 and bytes_held(node) == early_bytes
+}
+
+test "a node gives back the memory of peers that it remembered all at once" {
+  var (node, other) = connected_nodes()
+  a = node.spawn()
+  b = other.spawn()
+  _ = deliver(node.link(a, b), edit other)
+  (monitor, _) = node.monitor(a, b)
+  server = node.spawn(traps_exits: true)
+  bytes_at_first = bytes_held(node)
+
+  for id in 3..20_000 {
+    client = TaskId { node: NodeId(id), number: 1 }
+    _ = node.connect(client.node, 1)
+    _ = node.link(server, client)
+    _ = node.monitor(server, client)
+  }
+
+  expect bytes_held(node) > 100 * bytes_at_first
+
+  for id in 3..20_000 { lose_and_forget(edit node, NodeId(id)) }
+  expect node.peer_count() == 1 and bytes_held(node) < 2 * bytes_at_first
+
+  expect node.is_pending(monitor)
+  expect deliver(other.exit(b, boom), edit node).stops == [link_stop(a, b, boom)]
 }

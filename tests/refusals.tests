@@ -13,4 +13,6 @@ test wording {
   :old_connection(5)          => "a new connection to that node needs a number above 5"
   :wrong_node(NodeId(2))      => "the signal is for node 2"
   :too_early                  => "the signal overtook an earlier one, or the report of its connection"
+  :still_connected(NodeId(2)) => "node 2 is still connected"
+  :number_too_high(NodeId(2)) => "node 2 has too high a connection number to be forgotten"
 }

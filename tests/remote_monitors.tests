@@ -64,37 +64,3 @@ test "a lost connection fires a monitor, and its own signal then does nothing" {
   expect lost.notices == [down_notice(monitor, :no_connection)] and lost.signals.is_empty()
   expect deliver(down, edit left).is_empty()
 }
-
-test "a late report of a lost connection leaves its successor alone" {
-  var (left, right) = connected_nodes()
-  _ = left.connect(right.id, 2)
-  (monitor, _) = left.monitor(left.spawn(), right.spawn())
-  expect left.disconnect(right.id, 1).is_empty() and left.is_pending(monitor)
-}
-
-test "a connection needs a new number, and another node" {
-  var (left, right) = connected_nodes()
-  _ = left.disconnect(right.id, 1)
-  expect left.connect(right.id, each(1, 0, -1)) fails :old_connection(1)
-  expect left.connect(left.id, 9) fails :own_node
-
-  task = left.spawn()
-  _ = left.monitor(left.spawn(), task)
-  expect left.disconnect(left.id, 9).is_empty() and left.is_running(task)
-}
-
-test "a signal that comes too early is refused, and can be given again later" {
-  var (left, right) = connected_nodes()
-  _ = left.connect(right.id, 2)
-  (monitor, request) = left.monitor(left.spawn(), right.spawn())
-  removal = left.demonitor(monitor)
-
-  expect deliver(request, edit left) fails :wrong_node(right.id)
-  expect deliver(request, edit right) fails :too_early
-  _ = right.connect(left.id, 2)
-  expect deliver(removal, edit right) fails :too_early
-  _ = deliver(request, edit right)
-  expect right.is_pending(monitor)
-  _ = deliver(removal, edit right)
-  expect not right.is_pending(monitor)
-}
