@@ -1,7 +1,7 @@
 // Three nodes, and the signals in flight between them.
 
 import ../links { Effects, Node, NodeId, Signal, TaskId }
-import ./helpers { new_node }
+import ./helpers { new_node, usual_number }
 
 pub const node_count = 3
 
@@ -45,7 +45,7 @@ pub fn Cluster.connect(edit self, a: NodeId, b: NodeId) {
 
 // Only one node reports the new connection for now, and its tasks can use it at once.
 pub fn Cluster.start_connecting(edit self, id: NodeId, peer: NodeId) {
-  connection = max(@node(id).last_connection(peer), @node(peer).last_connection(id)) + 1
+  connection = usual_number(@node(id), @node(peer))
   @apply(@node(id).connect(peer, connection))
 }
 

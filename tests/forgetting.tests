@@ -1,7 +1,7 @@
 import ../links { NodeId, Released, Signal, TaskId }
 import ./helpers {
-  boom, connect, connected_nodes, deliver, down_notice, exit_notice, kill_stop, link_failed,
-  link_stop, lose_and_forget, new_node,
+  boom, connect, connect_to, connected_nodes, deliver, down_notice, exit_notice, kill_stop,
+  link_failed, link_stop, linked_pair, lose_and_forget, new_node, shake_hands,
 }
 
 test "a peer counts once, from when a connection to it is reported made or lost" {
@@ -42,10 +42,7 @@ test "a peer is remembered until it's forgotten, and forgetting any other does n
 }
 
 test "a connected peer can't be forgotten" {
-  var (left, right) = connected_nodes()
-  a = left.spawn()
-  b = right.spawn()
-  _ = deliver(left.link(a, b), edit right)
+  var (left, a, right, b) = linked_pair()
 
   expect left.forget(right.id) fails :still_connected(right.id)
   expect left.peer_count() == 1
@@ -200,7 +197,7 @@ test "a high number passes to a new peer, which keeps one record until its limit
   var node = new_node(1), third = new_node(3)
   _ = node.disconnect(NodeId(2), highest_at_first)
   node.forget(NodeId(2))
-  connection = max(node.begin_handshake(third.id), third.begin_handshake(node.id)) + 1
+  connection = shake_hands(edit node, edit third)
   expect connection == (1 << 62) + 1_001
   _ = node.connect(third.id, connection)
   _ = third.connect(node.id, connection)
@@ -222,7 +219,8 @@ test "a million peers come and are forgotten after one with a high number" {
   _ = node.connect(NodeId(2), each(1_800_000_000_000_000_000, highest_at_first))
   lose_and_forget(edit node, NodeId(2))
   for id in 3..1_000_003 {
-    _ = node.connect(NodeId(id), node.begin_handshake(NodeId(id)) + 1)
+    node.begin_handshake(NodeId(id))
+    connect_to(edit node, NodeId(id))
     lose_and_forget(edit node, NodeId(id))
   }
 

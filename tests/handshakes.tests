@@ -1,9 +1,23 @@
-import ../links { Node, NodeId }
-import ./helpers { boom, connected_nodes, deliver, link_stop, lose_and_forget, new_node }
+import ../links { NodeId }
+import ./helpers {
+  boom, connect, connect_to, connected_nodes, deliver, kill_stop, link_stop, lose_and_forget,
+  new_node, shake_hands, usual_number,
+}
 
-// Returns the usual number, which neither node has reported yet.
-fn shake_hands(edit left: Node<Text>, edit right: Node<Text>) -> Int {
-  max(left.begin_handshake(right.id), right.begin_handshake(left.id)) + 1
+test "two nodes can connect with or without a handshake" {
+  var left = new_node(1), right = new_node(2)
+  connection = if each(true, false) {
+    shake_hands(edit left, edit right)
+  } else {
+    usual_number(left, right)
+  }
+
+  expect left.connect(right.id, connection).is_empty()
+    and right.connect(left.id, connection).is_empty()
+
+  a = left.spawn()
+  b = right.spawn()
+  expect deliver(left.kill(a, b), edit right).stops == [kill_stop(b, a)]
 }
 
 test "a handshake with a busy node succeeds" {
@@ -16,7 +30,7 @@ test "a handshake with a busy node succeeds" {
 
   for id in 3..1_003 {
     client = NodeId(id)
-    _ = right.connect(client, right.last_connection(client) + 1)
+    connect_to(edit right, client)
     lose_and_forget(edit right, client)
   }
 

@@ -6,20 +6,47 @@ pub const shutdown: Reason<Text> = :failed("shutdown")
 
 pub fn new_node(id: Int = 1) -> Node<Text> { Node.new(NodeId(id)) }
 
+// Returns the number that two nodes usually give their next connection.
+pub fn usual_number(left: Node<Text>, right: Node<Text>) -> Int {
+  max(left.last_connection(right.id), right.last_connection(left.id)) + 1
+}
+
+// Begins a handshake at both ends, and returns the usual number, which neither has reported yet.
+pub fn shake_hands(edit left: Node<Text>, edit right: Node<Text>) -> Int {
+  expect left.begin_handshake(right.id) == left.last_connection(right.id)
+  expect right.begin_handshake(left.id) == right.last_connection(left.id)
+  usual_number(left, right)
+}
+
+// Reports the usual number at both ends. It begins no handshake, since a node mustn't need one.
+pub fn connect(edit left: Node<Text>, edit right: Node<Text>) {
+  connection = usual_number(left, right)
+  _ = left.connect(right.id, connection)
+  _ = right.connect(left.id, connection)
+}
+
+// Connects a node to a peer that the test has no Node for, with the lowest number that's allowed.
+pub fn connect_to(edit node: Node<Text>, peer: NodeId) {
+  _ = node.connect(peer, node.last_connection(peer) + 1)
+}
+
 // Returns nodes 1 and 2, with connection 1 between them.
 pub fn connected_nodes() -> (Node<Text>, Node<Text>) {
   var left = new_node(1), right = new_node(2)
-  _ = left.connect(right.id, 1)
-  _ = right.connect(left.id, 1)
+  connect(edit left, edit right)
   (left, right)
 }
 
-// Connects two nodes as a runtime would, and returns the connection's number.
-pub fn connect(edit left: Node<Text>, edit right: Node<Text>) -> ignorable Int {
-  connection = max(left.last_connection(right.id), right.last_connection(left.id)) + 1
-  _ = left.connect(right.id, connection)
-  _ = right.connect(left.id, connection)
-  connection
+// Returns two connected nodes, with a task on each. Both nodes know that the tasks are linked.
+pub fn linked_pair(
+  left_traps: Bool = false,
+  right_traps: Bool = false,
+) -> (Node<Text>, TaskId, Node<Text>, TaskId) {
+  var (left, right) = connected_nodes()
+  a = left.spawn(left_traps)
+  b = right.spawn(right_traps)
+  _ = deliver(left.link(a, b), edit right)
+  (left, a, right, b)
 }
 
 pub fn lose_and_forget(edit node: Node<Text>, peer: NodeId) {

@@ -1,6 +1,6 @@
 import ../links { NodeId, Released, TaskId }
 import ./helpers {
-  connected_nodes, deliver, down_notice, exit_notice, kill_stop, link_stop, new_node,
+  connected_nodes, deliver, down_notice, exit_notice, kill_stop, link_stop, linked_pair, new_node,
   request_notice, shutdown,
 }
 
@@ -46,10 +46,7 @@ test "the reason killed is trapped through a link and in a request" {
 }
 
 test "so is a reported exit with that reason, even from another node" {
-  var (left, right) = connected_nodes()
-  supervisor = left.spawn(traps_exits: true)
-  worker = right.spawn()
-  _ = deliver(left.link(supervisor, worker), edit right)
+  var (left, supervisor, right, worker) = linked_pair(left_traps: true)
   effects = deliver(right.exit(worker, :killed), edit left)
   expect effects.notices == [exit_notice(supervisor, worker, :killed)] and effects.stops.is_empty()
 }
@@ -74,10 +71,7 @@ test "a sender that's linked to its target is stopped in turn, and can do no mor
 }
 
 test "a linked sender on another node is stopped in turn too" {
-  var (left, right) = connected_nodes()
-  sender = left.spawn()
-  worker = right.spawn(traps_exits: true)
-  _ = deliver(left.link(sender, worker), edit right)
+  var (left, sender, right, worker) = linked_pair(right_traps: true)
 
   effects = deliver(left.kill(sender, worker), edit right)
   expect effects.stops == [kill_stop(worker, sender)]
@@ -93,10 +87,7 @@ test "a node can't send on behalf of another node's task" {
 }
 
 test "a whole shutdown can be in flight at once" {
-  var (left, right) = connected_nodes()
-  sender = left.spawn()
-  worker = right.spawn(traps_exits: true)
-  _ = deliver(left.link(sender, worker), edit right)
+  var (left, sender, right, worker) = linked_pair(right_traps: true)
 
   (monitor, watch) = left.monitor(sender, worker)
   unlink = left.unlink(sender, worker)

@@ -3,8 +3,8 @@
 
 import ../links { Node, NodeId, Signal, TaskId }
 import ./helpers {
-  boom, bytes_held, connect, connected_nodes, deliver, down_notice, link_stop, lose_and_forget,
-  new_node,
+  boom, bytes_held, connect, connect_to, deliver, down_notice, link_stop, linked_pair,
+  lose_and_forget, new_node,
 }
 
 const turns = 1_000
@@ -39,7 +39,7 @@ test "memory doesn't grow with waves of short-lived peers" {
   run_waves(how, (edit node, worker) => {
     peers = List.filled_by(crowd_size, at => NodeId(worker.number * crowd_size + at))
     for peer in peers {
-      _ = node.connect(peer, node.last_connection(peer) + 1)
+      connect_to(edit node, peer)
       tie(edit node, how, worker, TaskId { node: peer, number: 1 })
     }
 
@@ -116,10 +116,10 @@ test "a node's memory doesn't grow as peers come and are forgotten" {
   a = node.spawn()
   for count in 1..=20_000 {
     peer = NodeId(count + 1)
-    connection = node.last_connection(peer) + 1
-    _ = node.connect(peer, connection)
+    connect_to(edit node, peer)
     (monitor, _) = node.monitor(a, TaskId { node: peer, number: 1 })
-    expect node.disconnect(peer, connection).notices == [down_notice(monitor, :no_connection)]
+    lost = node.disconnect(peer, node.last_connection(peer))
+    expect lost.notices == [down_notice(monitor, :no_connection)]
     node.forget(peer)
     if count == 1_000 { early_bytes = bytes_held(node) }
   }
@@ -128,10 +128,7 @@ test "a node's memory doesn't grow as peers come and are forgotten" {
 }
 
 test "a node gives back the memory of peers that it remembered all at once" {
-  var (node, other) = connected_nodes()
-  a = node.spawn()
-  b = other.spawn()
-  _ = deliver(node.link(a, b), edit other)
+  var (node, a, other, b) = linked_pair()
   (monitor, _) = node.monitor(a, b)
   server = node.spawn(traps_exits: true)
   bytes_at_first = bytes_held(node)

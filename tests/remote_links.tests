@@ -1,16 +1,7 @@
-import ../links { Node, Reason, TaskId }
+import ../links { Reason }
 import ./helpers {
-  boom, connected_nodes, deliver, down_notice, exit_notice, link_failed, link_stop, new_node,
-  stopped,
-}
-
-// Returns two connected nodes, with a task on each. Both nodes know that the tasks are linked.
-fn linked_pair(traps_exits: Bool = false) -> (Node<Text>, TaskId, Node<Text>, TaskId) {
-  var (left, right) = connected_nodes()
-  a = left.spawn(traps_exits)
-  b = right.spawn()
-  _ = deliver(left.link(a, b), edit right)
-  (left, a, right, b)
+  boom, connect, connected_nodes, deliver, down_notice, exit_notice, link_failed, link_stop,
+  linked_pair, new_node, stopped,
 }
 
 test "an abnormal exit crosses a connection, and spreads on the other side" {
@@ -29,13 +20,13 @@ test "a normal exit crosses a connection, and only removes the link" {
 
 test "a remote exit can be trapped" {
   reason: Reason<Text> = each(:normal, boom)
-  var (left, a, right, b) = linked_pair(traps_exits: true)
+  var (left, a, right, b) = linked_pair(left_traps: true)
   effects = deliver(right.exit(b, reason), edit left)
   expect effects.notices == [exit_notice(a, b, reason)] and effects.stops.is_empty()
 }
 
 test "a task with both a link and a monitor to a remote task hears of the link first" {
-  var (left, a, right, b) = linked_pair(traps_exits: true)
+  var (left, a, right, b) = linked_pair(left_traps: true)
   (monitor, request) = left.monitor(a, b)
   _ = deliver(request, edit right)
 
@@ -102,8 +93,7 @@ test "a link fails if there's no connection" {
 test "a lost connection is an abnormal exit, which spreads to other nodes" {
   var (left, a, right, b) = linked_pair()
   var third = new_node(3)
-  _ = left.connect(third.id, 1)
-  _ = third.connect(left.id, 1)
+  connect(edit left, edit third)
   c = third.spawn(traps_exits: true)
   _ = deliver(left.link(a, c), edit third)
 

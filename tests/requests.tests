@@ -1,7 +1,7 @@
 import ../links { NodeId, Reason, Released, TaskId }
 import ./helpers {
-  connected_nodes, deliver, down_notice, exit_notice, link_stop, new_node, request_notice,
-  request_stop, shutdown,
+  connected_nodes, deliver, down_notice, exit_notice, link_stop, linked_pair, new_node,
+  request_notice, request_stop, shutdown,
 }
 
 test "a request stops its target, whose links, monitors and names then go" {
@@ -71,10 +71,7 @@ test "a request to another node's task that's gone isn't answered" {
 }
 
 test "a sender on another node hears through its link that the target has ended" {
-  var (left, right) = connected_nodes()
-  sender = left.spawn(traps_exits: true)
-  worker = right.spawn()
-  _ = deliver(left.link(sender, worker), edit right)
+  var (left, sender, right, worker) = linked_pair(left_traps: true)
 
   effects = deliver(left.request_exit(sender, worker, shutdown), edit right)
   expect effects.stops == [request_stop(worker, sender, shutdown)]
@@ -82,10 +79,7 @@ test "a sender on another node hears through its link that the target has ended"
 }
 
 test "an unlink that's on its way is no shield against a request" {
-  var (left, right) = connected_nodes()
-  sender = left.spawn()
-  worker = right.spawn()
-  _ = deliver(left.link(sender, worker), edit right)
+  var (left, sender, right, worker) = linked_pair()
   unlink = right.unlink(worker, sender)
 
   effects = deliver(left.request_exit(sender, worker, shutdown), edit right)
