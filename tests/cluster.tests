@@ -1,4 +1,4 @@
-// Three nodes, and the signals in flight between them.
+// Several nodes, and the signals in flight between them.
 
 import ../links { Effects, Node, NodeId, Signal, TaskId }
 import ./helpers { new_node, usual_number }
@@ -7,13 +7,14 @@ pub const node_count = 3
 
 pub data Cluster {
   nodes: List<Node<Text>>,
-  // A queue for each sender and receiver.
+  // A queue for each sender and receiver that have a signal in flight.
   wires: Map<(NodeId, NodeId), Deque<Signal<Text>>> = Map(),
   delivered: List<Signal<Text>> = [],
   // All that the nodes have asked for, apart from signals, since `take_effects` was last called.
   effects: Effects<Text> = Effects {},
 }
 
+// Returns three nodes that are all connected.
 pub fn Cluster.new() -> Cluster {
   var cluster = Cluster { nodes: List.filled_by(node_count, id => new_node(id)) }
   for a in 0..node_count {
@@ -21,6 +22,13 @@ pub fn Cluster.new() -> Cluster {
   }
 
   cluster
+}
+
+// Adds a node that has no connections.
+pub fn Cluster.add_node(edit self) -> NodeId {
+  id = @nodes.size
+  @nodes.push(new_node(id))
+  NodeId(id)
 }
 
 pub fn Cluster.node(self, id: NodeId) -> edit Node<Text> { @nodes[Int(id)] }
@@ -73,16 +81,14 @@ pub fn Cluster.deliver_one(edit self, from: NodeId, to: NodeId) {
   }
 
   _ = @wires[(from, to)].pop_front()
+  if @wires[(from, to)].is_empty() { @wires.swap_remove((from, to)) }
   @apply(@node(to).receive(signal))
   @delivered.push(signal)
 }
 
 // Returns a sender and a receiver that have a signal in flight.
 pub fn Cluster.busy_wire(self) -> (NodeId, NodeId)? {
-  for ends, wire in @wires {
-    if not wire.is_empty() { return ends }
-  }
-
+  for ends, _ in @wires { return ends }
   none
 }
 

@@ -2,8 +2,9 @@
 // crowd has new hosts, which outlive it. What a node keeps for those mustn't depend on how large
 // their crowd was.
 
-import ../links { Effects, Monitor, Node, NodeId, Signal, TaskId }
-import ./helpers { boom, bytes_held, connect, lose_and_forget, new_node }
+import ../links { Monitor, NodeId, TaskId }
+import ./cluster { Cluster }
+import ./helpers { boom, bytes_held, lose_and_forget, new_node }
 
 // This is the node that's measured.
 const hub = NodeId(0)
@@ -16,53 +17,40 @@ type Steps = List<Step> where it.size <= 6
 type Ending = exit | crash | kill
 
 data Network {
-  nodes: List<Node<Text>> = [new_node(0)],
-  in_flight: Deque<Signal<Text>> = Deque(),
+  cluster: Cluster = Cluster { nodes: [new_node(0)] },
   // The latest monitor for each watcher and target.
   monitors: Map<(TaskId, TaskId), Monitor> = Map(),
 }
 
-fn Network.node(self, id: NodeId) -> edit Node<Text> { @nodes[Int(id)] }
-
 fn Network.add_peer(edit self) -> NodeId {
-  var peer = new_node(@nodes.size)
-  connect(edit @node(hub), edit peer)
-  id = peer.id
-  @nodes.push(peer)
-  id
-}
-
-fn Network.send(edit self, effects: Effects<Text>) {
-  for signal in effects.signals { @in_flight.push_back(signal) }
-}
-
-fn Network.deliver_all(edit self) {
-  while @in_flight.pop_front() is some(signal) { @send(@node(signal.to.node).receive(signal)) }
+  peer = @cluster.add_node()
+  @cluster.connect(hub, peer)
+  peer
 }
 
 fn Network.act(edit self, action: Action, task: TaskId, other: TaskId) {
-  edit node = @nodes[Int(task.node)]
+  edit node = @cluster.nodes[Int(task.node)]
   match action {
-    :link => @send(node.link(task, other))
-    :unlink => @send(node.unlink(task, other))
+    :link => @cluster.apply(node.link(task, other))
+    :unlink => @cluster.apply(node.unlink(task, other))
     :monitor => {
       (monitor, effects) = node.monitor(task, other)
       @monitors[(task, other)] = monitor
-      @send(effects)
+      @cluster.apply(effects)
     }
     :demonitor => if @monitors.swap_remove((task, other)) is some(monitor) {
-      @send(node.demonitor(monitor))
+      @cluster.apply(node.demonitor(monitor))
     }
     :register => node.register(task, "{task} for {other}")
     :unregister => node.unregister("{task} for {other}")
-    :request_exit => @send(node.request_exit(task, other, boom))
+    :request_exit => @cluster.apply(node.request_exit(task, other, boom))
   }
 }
 
 fn Network.serve_crowd(edit self, size: Int, home: Home, steps: Steps, ending: Ending) {
-  local = @node(hub).spawn(traps_exits: true)
+  local = @cluster.node(hub).spawn(traps_exits: true)
   peer = @add_peer()
-  remote = @node(peer).spawn(traps_exits: true)
+  remote = @cluster.node(peer).spawn(traps_exits: true)
 
   // The hosts keep one of everything, since a collection that empties may simply be dropped.
   for action in [Action.link, Action.monitor, Action.register] { @act(action, local, remote) }
@@ -75,7 +63,7 @@ fn Network.serve_crowd(edit self, size: Int, home: Home, steps: Steps, ending: E
       :apart => @add_peer()
     }
 
-    crowd.push(@node(id).spawn(traps_exits: true))
+    crowd.push(@cluster.node(id).spawn(traps_exits: true))
   }
 
   for step in steps {
@@ -84,35 +72,35 @@ fn Network.serve_crowd(edit self, size: Int, home: Home, steps: Steps, ending: E
       if step.is_by_host { @act(step.action, host, task) } else { @act(step.action, task, host) }
     }
 
-    if step.is_delivered { @deliver_all() }
+    if step.is_delivered { @cluster.deliver_all() }
   }
 
   for task in crowd {
     @act(:unregister, local, task)
-    @send(match ending {
-      :exit => @node(task.node).exit(task, :normal)
-      :crash => @node(task.node).exit(task, boom)
-      :kill => @node(hub).kill(local, task)
+    @cluster.apply(match ending {
+      :exit => @cluster.node(task.node).exit(task, :normal)
+      :crash => @cluster.node(task.node).exit(task, boom)
+      :kill => @cluster.node(hub).kill(local, task)
     })
   }
 
   if home is :apart {
-    for task in crowd { lose_and_forget(edit @node(hub), task.node) }
+    for task in crowd { lose_and_forget(edit @cluster.node(hub), task.node) }
   }
 
-  @deliver_all()
+  @cluster.deliver_all()
 
   // This is never acknowledged.
-  _ = @node(hub).unlink(local, TaskId { ..remote, number: 0 })
+  _ = @cluster.node(hub).unlink(local, TaskId { ..remote, number: 0 })
 }
 
 // Returns how much the hub grows after its first crowd, for which it may keep room.
 fn growth(size: Int, home: Home, steps: Steps, ending: Ending) -> Int {
   var network = Network {}
   network.serve_crowd(size, home, steps, ending)
-  at_first = bytes_held(network.node(hub))
+  at_first = bytes_held(network.cluster.node(hub))
   for _ in 0..3 { network.serve_crowd(size, home, steps, ending) }
-  bytes_held(network.node(hub)) - at_first
+  bytes_held(network.cluster.node(hub)) - at_first
 }
 
 test "a crowd that has gone takes no room, whatever it did" (
