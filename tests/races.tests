@@ -9,6 +9,31 @@ import ./helpers { kill_stop, request_notice, request_stop }
 
 const names: List<Text> = ["db", "log"]
 
+// What can happen in one step, and how likely each is.
+table Move           | weight: Int {
+  link               | 8
+  unlink             | 4
+  monitor            | 4
+  demonitor          | 1
+  exit               | 1
+  crash              | 1
+  request_normally   | 1
+  request_abnormally | 1
+  kill               | 1
+  toggle_trapping    | 2
+  register           | 3
+  unregister         | 1
+  begin_handshake    | 2
+  finish_connecting  | 3
+  disturb            | 3
+  forget             | 2
+  repeat             | 4
+  overtake           | 2
+  deliver            | 42
+}
+
+const weighted_moves: List<Move> = Move.all.flat_map(move => List.filled(move.weight, move))
+
 data Referee {
   cluster: Cluster = Cluster.new(),
   spawned: List<TaskId> = [],
@@ -248,26 +273,28 @@ fn Referee.step(edit self, edit rng: random.Rng, is_flaky: Bool) {
   task = rng.choice(@running()) else panic("a task was just spawned")
   other = rng.choice(@running() + @spawned.last_items(3)) else panic("a task was just spawned")
   name = names[rng.below(names.size)]
-  match rng.below(86) {
-    0..=7 => @link(task, other)
-    8..=11 => @unlink(task, other)
-    12..=15 => @monitor(task, other)
-    16 => @demonitor_one(task)
-    17 => @exit(task, :normal)
-    18 => @exit(task, :failed("crash {task}"))
-    19 | 20 | 41 if is_flaky => @disturb(node, task.node, edit rng)
-    21 | 22 => @toggle_trapping(task)
-    23..=25 => @register(task, name)
-    26 => @unregister(node, name)
-    27..=30 => @repeat_one(edit rng)
-    31 | 32 => @overtake(node, other.node)
-    33..=35 => @cluster.finish_connecting(node, other.node)
-    36 => @request_exit(task, other, :normal)
-    37 => @request_exit(task, other, if rng.below(3) == 0 { :killed } else { :failed("by {task}") })
-    38 => @kill(task, other)
-    39 | 40 => @forget(node, other.node)
-    42 | 43 if node != other.node => @cluster.node(node).begin_handshake(other.node)
-    else => @deliver_one(node, other.node)
+  match weighted_moves[rng.below(weighted_moves.size)] {
+    :link => @link(task, other)
+    :unlink => @unlink(task, other)
+    :monitor => @monitor(task, other)
+    :demonitor => @demonitor_one(task)
+    :exit => @exit(task, :normal)
+    :crash => @exit(task, :failed("crash {task}"))
+    :request_normally => @request_exit(task, other, :normal)
+    :request_abnormally =>
+      @request_exit(task, other, if rng.below(3) == 0 { :killed } else { :failed("by {task}") })
+    :kill => @kill(task, other)
+    :toggle_trapping => @toggle_trapping(task)
+    :register => @register(task, name)
+    :unregister => @unregister(node, name)
+    :begin_handshake if node != other.node => @cluster.node(node).begin_handshake(other.node)
+    :finish_connecting => @cluster.finish_connecting(node, other.node)
+    :disturb if is_flaky => @disturb(node, task.node, edit rng)
+    :forget => @forget(node, other.node)
+    :repeat => @repeat_one(edit rng)
+    :overtake => @overtake(node, other.node)
+    // A move that doesn't apply is a delivery too.
+    :deliver | :begin_handshake | :disturb => @deliver_one(node, other.node)
   }
 
   @check_effects()
