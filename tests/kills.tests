@@ -90,20 +90,33 @@ test "a whole shutdown can be in flight at once" {
   var (left, sender, right, worker) = linked_pair(right_traps: true)
 
   (monitor, watch) = left.monitor(sender, worker)
-  unlink = left.unlink(sender, worker)
   request = left.request_exit(sender, worker, shutdown)
+  unlink = left.unlink(sender, worker)
   kill = left.kill(sender, worker)
 
   expect deliver(watch, edit right).is_empty()
-  ack = deliver(unlink, edit right)
   asked = deliver(request, edit right)
   expect asked.notices == [request_notice(worker, sender, shutdown)] and asked.stops.is_empty()
+  ack = deliver(unlink, edit right)
   killed = deliver(kill, edit right)
   expect killed.stops == [kill_stop(worker, sender)] and killed.notices.is_empty()
 
   expect deliver(ack, edit left).is_empty()
   expect deliver(killed, edit left).notices == [down_notice(monitor, :killed)]
   expect left.is_running(sender)
+}
+
+test "a request and a kill both count after their sender's own unlink" {
+  var (left, sender, right, worker) = linked_pair(right_traps: true)
+  unlink = left.unlink(sender, worker)
+  request = left.request_exit(sender, worker, shutdown)
+  kill = left.kill(sender, worker)
+
+  _ = deliver(unlink, edit right)
+  asked = deliver(request, edit right)
+  expect asked.notices == [request_notice(worker, sender, shutdown)] and asked.stops.is_empty()
+  killed = deliver(kill, edit right)
+  expect killed.stops == [kill_stop(worker, sender)] and killed.signals.is_empty()
 }
 
 test "a kill gets past its target's unlink, outlives its sender, and counts once" {
