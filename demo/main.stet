@@ -90,19 +90,18 @@ fn Runtime.start_worker(edit self, node: NodeId, label: Str, parent: TaskId) -> 
 // The monitor says when the worker has ended, and the unlink keeps that from reaching the
 // supervisor a second time, or stopping it. No signal or loss may be reported between these calls.
 fn Runtime.start_shutdown(edit self, supervisor: TaskId, worker: TaskId) -> Monitor {
-  (monitor, effects) = @nodes[supervisor.node].monitor(supervisor, worker)
+  home = supervisor.node
+  (monitor, effects) = @nodes[home].monitor(supervisor, worker)
   @carry_out(effects)
 
-  // On one node, the request takes effect at once, so the link has to be gone by then. Between two,
-  // the link has to last until the request arrives, so that a lost connection reaches the worker.
-  is_local = worker.node == supervisor.node
-  if is_local {
-    @carry_out(@nodes[supervisor.node].unlink(supervisor, worker))
-  }
-
-  @carry_out(@nodes[supervisor.node].request_exit(supervisor, worker, :failed("shutdown")))
-  if not is_local {
-    @carry_out(@nodes[supervisor.node].unlink(supervisor, worker))
+  if worker.node == home {
+    // The request takes effect at once, so the link has to be gone by then.
+    @carry_out(@nodes[home].unlink(supervisor, worker))
+    @carry_out(@nodes[home].request_exit(supervisor, worker, :failed("shutdown")))
+  } else {
+    // The link has to last until the request arrives, so that a lost connection reaches the worker.
+    @carry_out(@nodes[home].request_exit(supervisor, worker, :failed("shutdown")))
+    @carry_out(@nodes[home].unlink(supervisor, worker))
   }
 
   monitor
