@@ -10,10 +10,28 @@ fn check(holds: Bool, what: Str) {
   if not holds { panic("expected {what}") }
 }
 
-fn long_chain() {
+// Returns a node and its tasks, each of which is linked to the next.
+fn linked_chain() -> (Node<Text>, List<TaskId>) {
   var node = Node<Text>.new(NodeId(1))
   chain = List.filled_by(task_count, _ => node.spawn())
   for at in 1..chain.size { _ = node.link(chain[at - 1], chain[at]) }
+  (node, chain)
+}
+
+// Returns nodes 1 and 2, with connection 1 between them.
+fn connected_nodes() -> (Node<Text>, Node<Text>) {
+  var left = Node<Text>.new(NodeId(1)), right = Node<Text>.new(NodeId(2))
+  _ = left.connect(right.id, 1)
+  _ = right.connect(left.id, 1)
+  (left, right)
+}
+
+fn deliver(sent: Effects<Text>, edit node: Node<Text>) {
+  for signal in sent.signals { check(node.receive(signal).is_empty(), "no answer") }
+}
+
+fn long_chain() {
+  var (node, chain) = linked_chain()
   check(node.exit(chain[0], boom).stops.size == task_count - 1, "the whole chain to stop")
 }
 
@@ -33,14 +51,8 @@ fn busy_supervisor() {
   }
 }
 
-fn deliver(sent: Effects<Text>, edit node: Node<Text>) {
-  for signal in sent.signals { check(node.receive(signal).is_empty(), "no answer") }
-}
-
 fn lost_connections() {
-  var left = Node<Text>.new(NodeId(1)), right = Node<Text>.new(NodeId(2))
-  _ = left.connect(right.id, 1)
-  _ = right.connect(left.id, 1)
+  var (left, right) = connected_nodes()
   server = left.spawn(traps_exits: true)
   for _ in 0..task_count { deliver(right.link(right.spawn(), server), edit left) }
 
@@ -54,18 +66,14 @@ fn lost_connections() {
 }
 
 fn killed_chain() {
-  var node = Node<Text>.new(NodeId(1))
-  chain = List.filled_by(task_count, _ => node.spawn())
-  for at in 1..chain.size { _ = node.link(chain[at - 1], chain[at]) }
+  var (node, chain) = linked_chain()
   stops = node.kill(chain[task_count - 1], chain[0]).stops
   check(stops.size == task_count, "the whole chain to stop, and the sender with it")
 }
 
 // No request or kill may cost a visit to each of its sender's links, or of a trapping target's.
 fn remote_shutdowns() {
-  var left = Node<Text>.new(NodeId(1)), right = Node<Text>.new(NodeId(2))
-  _ = left.connect(right.id, 1)
-  _ = right.connect(left.id, 1)
+  var (left, right) = connected_nodes()
   supervisor = left.spawn(traps_exits: true)
   workers = List.filled_by(task_count, _ => right.spawn(traps_exits: true))
   for worker in workers {
