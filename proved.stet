@@ -297,7 +297,6 @@ pub fn run_two_nodes(
     if m.target.node == left.id { not right.is_pending(m) }
   }
 
-  prove is_in_step(left, right, to_right, to_left)
   for at, (is_left, event) in events {
     invariant is_in_step(left, right, to_right, to_left)
     invariant every a: TaskId, b: TaskId {
